@@ -1,0 +1,50 @@
+// Who is calling, and which rows they may reach. A statement takes each table from one of these
+// functions, and the library adds the owner's condition, so a handler can't forget it.
+
+import json { Json }
+import keys
+import sql { Row }
+import server/auth
+import server/http { Staff }
+import server/tables
+import server/verbs
+
+// ## Callers
+
+// In order of rank, since the library knows a role by its number. The operator has no account.
+pub type Role = device | household | support | operator
+pub Role is Json
+pub Role is Row
+
+// Whoever runs the service. They add accounts and devices, and hand out tokens. Support can't,
+// since a household's token would show them its temperatures.
+pub check Operator { staff: Staff<Text> }
+
+pub Operator is verbs.Caller<Text> {
+  checks = ["operator"]
+  role = Int(Role.operator)
+  fn admit(take by: Staff<Text>, _given: (), edit _tx: verbs.NoDatabase) -> Operator {
+    Operator { staff: by }
+  }
+}
+
+pub fn sign_in(request: http.SignInRequest, admin_token: keys.Key) -> auth.SignIn<Text> {
+  proof = auth.verify_key("ADMIN_TOKEN", request.bearer(), admin_token) catch e {
+    return auth.key_unavailable(e)
+  }
+
+  auth.by_proof_lookup(proof, _ => :found("operator", Int(Role.operator)))
+}
+
+// ## Accounts
+
+pub type Accounts {}
+
+Accounts is tables.OfMember {
+  name = "account"
+  member_column = "id"
+}
+
+pub fn all_accounts(operator: Operator) -> sql.Writable<Accounts, sql.Everyone> {
+  Accounts.whole().for_staff(operator.staff)
+}
