@@ -1,11 +1,12 @@
 // Who is calling, and which rows they may reach. A statement takes each table from one of these
 // functions, and the library adds the owner's condition, so a handler can't forget it.
 
+import error
 import json { Json }
 import keys
 import sql { Row }
 import server/auth
-import server/http { Staff }
+import server/http { SignedIn, Staff }
 import server/tables
 import server/verbs
 
@@ -28,12 +29,32 @@ pub Operator is verbs.Caller<Text> {
   }
 }
 
+pub check Household { caller: SignedIn<Text> }
+
+pub Household is verbs.Caller<Text> {
+  checks = ["household"]
+  fn admit(take by: SignedIn<Text>, _given: (), edit _tx: verbs.NoDatabase) -> Household {
+    if by.role != Int(Role.household) { fail error.forbidden() }
+    Household { caller: by }
+  }
+}
+
+data TokenOwner is Row { id: Text, role: Role }
+
+// The operator's token is a setting. Every other is stored, as its hash.
 pub fn sign_in(request: http.SignInRequest, admin_token: keys.Key) -> auth.SignIn<Text> {
   proof = auth.verify_key("ADMIN_TOKEN", request.bearer(), admin_token) catch e {
     return auth.key_unavailable(e)
   }
 
-  auth.by_proof_lookup(proof, _ => :found("operator", Int(Role.operator)))
+  if proof is not none {
+    return auth.by_proof_lookup(proof, _ => :found("operator", Int(Role.operator)))
+  }
+
+  auth.by_hash(request.bearer(), hash => {
+    owner = Accounts.whole().find_by_token<TokenOwner>("token_hash", hash) else return :unknown
+    :found(owner.id, Int(owner.role))
+  })
 }
 
 // ## Accounts
@@ -48,3 +69,5 @@ Accounts is tables.OfMember {
 pub fn all_accounts(operator: Operator) -> sql.Writable<Accounts, sql.Everyone> {
   Accounts.whole().for_staff(operator.staff)
 }
+
+pub fn own_account(home: Household) -> sql.Rows<Accounts> { Accounts.readable(home.caller.owner()) }

@@ -1,5 +1,6 @@
 // Helpers for the tests that run the real server beside an empty database, on a simulated network
 // and clock. The clock starts just after 2027-03-01T09:00:00Z.
+import json
 import keys { FakeKeys }
 import server/db { Schema }
 import server/scenarios { TestClient, as_user }
@@ -21,3 +22,18 @@ fn with_token(name: Str, token: Str) -> TestClient {
 }
 
 pub fn operator() -> TestClient { with_token("operator", admin_token) }
+
+pub data Account { id: Text, client: TestClient }
+
+fn signed_in(name: Str, id: Str) -> Account {
+  token = operator().post("/accounts/{id}/token", "").text_at("token")
+  Account { id, client: with_token(name, token) }
+}
+
+fn add_account(name: Str, role: Str) -> Account {
+  body = json.object().put("name", name).put("role", role).finish()
+  signed_in(name, operator().post("/accounts", body).text_at("id"))
+}
+
+pub fn add_household(name: Str) -> Account { add_account(name, "household") }
+pub fn add_support(name: Str) -> Account { add_account(name, "support") }
