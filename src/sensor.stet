@@ -1,0 +1,50 @@
+// Which of a device's readings counts for a room at a given minute.
+import uuid { Uuid }
+import ./units { Celsius, Lifetime, Minute, Span }
+
+pub data Reading { taken: Minute, celsius: Celsius }
+
+// The device is in this room, or in none, until its next placement.
+pub data Placement { from: Minute, room: Int? }
+
+// A device while one household owned it.
+pub data Sensor {
+  device: Uuid,
+  owned: Span,
+  stale_after: Lifetime,
+  placements: List<Placement>,
+  readings: List<Reading>,
+}
+  where every i in 1..placements.size { placements[i - 1].from < placements[i].from }
+    and every i in 1..readings.size { readings[i - 1].taken < readings[i].taken }
+
+// The sensor was put in the room by `first`, and wasn't moved again up to and including `last`.
+spec fn Sensor.stayed_in(self, room: Int, first: Int, last: Int) -> Bool {
+  any put in @placements {
+    put.room == some(room)
+      and put.from <= first
+      and every moved in @placements { not (put.from < moved.from <= last) }
+  }
+}
+
+pub spec fn Sensor.counts(self, reading: Reading, room: Int, minute: Int) -> Bool {
+  @owned.from <= reading.taken <= minute < @owned.until
+    and minute - reading.taken < @stale_after
+    and @stayed_in(room, reading.taken, minute)
+}
+
+// Returns the newest reading that counts.
+pub fn Sensor.reading_at(self, room: Int, minute: Minute) -> Reading? {
+  claim if result is some(found) { @readings.has(found) and @counts(found, room, minute) }
+  claim every other in @readings {
+    if @counts(other, room, minute) { result is some(found) and other.taken <= found.taken }
+  }
+
+  placement = try @placements[..@placements.partition_point(each => each.from <= minute)].last()
+  if placement.room != some(room) or minute >= @owned.until { return none }
+
+  reading = try @readings[..@readings.partition_point(each => each.taken <= minute)].last()
+  if reading.taken < max(placement.from, @owned.from) { return none }
+  if minute - reading.taken >= @stale_after { return none }
+  reading
+}
