@@ -7,6 +7,7 @@ import keys
 import sql { Row }
 import server/auth
 import server/http { SignedIn, Staff }
+import server/row_ids
 import server/tables
 import server/verbs
 
@@ -71,3 +72,19 @@ pub fn all_accounts(operator: Operator) -> sql.Writable<Accounts, sql.Everyone> 
 }
 
 pub fn own_account(home: Household) -> sql.Rows<Accounts> { Accounts.readable(home.caller.owner()) }
+
+// ## Rooms
+
+pub type Rooms {}
+
+Rooms is tables.OfMember {
+  name = "room"
+  member_column = "household_id"
+}
+
+pub Rooms is row_ids.Table {
+  Key = Int
+  fn column() -> row_ids.Column { Rooms.whole().ids_in("id") }
+}
+
+pub fn own_rooms(home: Household) -> sql.Writable<Rooms> { Rooms.writable(home.caller.owner()) }

@@ -21,5 +21,17 @@ pub Migrations is db.Schema {
           token_hash bytea unique)
         """,
     ),
+    db.step(
+      "create_room",
+      """
+        create table room (
+          id bigserial primary key,
+          household_id uuid not null references account,
+          name text not null,
+          comfort_low numeric(5, 2) not null,
+          comfort_high numeric(5, 2) not null check (comfort_low <= comfort_high),
+          unique (household_id, id))
+        """,
+    ),
   ]
 }

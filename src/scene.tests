@@ -2,6 +2,7 @@
 // and clock. The clock starts just after 2027-03-01T09:00:00Z.
 import json
 import keys { FakeKeys }
+import sql
 import server/db { Schema }
 import server/scenarios { TestClient, as_user }
 import server/test_db
@@ -37,3 +38,14 @@ fn add_account(name: Str, role: Str) -> Account {
 
 pub fn add_household(name: Str) -> Account { add_account(name, "household") }
 pub fn add_support(name: Str) -> Account { add_account(name, "support") }
+
+pub fn add_room(home: Account, name: Str) -> Int {
+  home.client.post("/rooms", json.object().put("name", name).finish()).int_at("id")
+}
+
+// Writes to the database behind the server's back.
+pub fn run_sql(statement: Sql) {
+  with db.Pool = db.new_pool(), db.Db = test_db.of_scene() {
+    _ = db.execute(db.unchecked(statement))
+  }
+}
