@@ -5,7 +5,9 @@ import error
 import json { Json }
 import keys
 import sql { Row }
+import uuid { Uuid }
 import server/auth
+import server/db { Tx }
 import server/http { SignedIn, Staff }
 import server/row_ids
 import server/tables
@@ -40,7 +42,13 @@ pub Household is verbs.Caller<Text> {
   }
 }
 
-data TokenOwner is Row { id: Text, role: Role }
+pub fn Household.id(self) -> Uuid { account_id(@caller) }
+
+fn account_id(caller: SignedIn<Text>) -> Uuid {
+  uuid.parse(caller.id) else panic("only the operator's id isn't an account's")
+}
+
+data Identity is Row { id: Text, role: Role }
 
 // The operator's token is a setting. Every other is stored, as its hash.
 pub fn sign_in(request: http.SignInRequest, admin_token: keys.Key) -> auth.SignIn<Text> {
@@ -53,7 +61,7 @@ pub fn sign_in(request: http.SignInRequest, admin_token: keys.Key) -> auth.SignI
   }
 
   auth.by_hash(request.bearer(), hash => {
-    owner = Accounts.whole().find_by_token<TokenOwner>("token_hash", hash) else return :unknown
+    owner = Accounts.whole().find_by_token<Identity>("token_hash", hash) else return :unknown
     :found(owner.id, Int(owner.role))
   })
 }
@@ -69,6 +77,11 @@ Accounts is tables.OfMember {
 
 pub fn all_accounts(operator: Operator) -> sql.Writable<Accounts, sql.Everyone> {
   Accounts.whole().for_staff(operator.staff)
+}
+
+// Whoever has a household's id may learn that it is one, so as to give it a device.
+pub fn is_household(edit tx: Tx, id: Uuid) -> Bool {
+  Accounts.whole().any_owner_lookup_in<Identity>(edit tx, "id", id)?.role == some(:household)
 }
 
 pub fn own_account(home: Household) -> sql.Rows<Accounts> { Accounts.readable(home.caller.owner()) }
@@ -88,3 +101,31 @@ pub Rooms is row_ids.Table {
 }
 
 pub fn own_rooms(home: Household) -> sql.Writable<Rooms> { Rooms.writable(home.caller.owner()) }
+
+// ## Devices and their owners
+
+pub type Devices {}
+
+Devices is tables.Shared {
+  name = "device"
+  fixed = ["id"]
+}
+
+pub type Ownerships {}
+
+Ownerships is tables.Shared {
+  name = "ownership"
+  fixed = ["device_id", "household_id"]
+}
+
+pub fn all_devices(_: Operator) -> sql.Writable<Devices, sql.Everyone> { Devices.rows() }
+pub fn all_ownerships(_: Operator) -> sql.Writable<Ownerships, sql.Everyone> { Ownerships.rows() }
+
+// Past and present. None of them says who else has owned the device.
+pub fn own_ownerships(home: Household) -> sql.Rows<Ownerships> {
+  Ownerships.rows().where("household_id = {home.id()}").read_only()
+}
+
+pub fn devices_ever_owned(home: Household) -> sql.Rows<Devices> {
+  Devices.rows().where("id in (select ownership.device_id from {own_ownerships(home)})").read_only()
+}

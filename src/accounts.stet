@@ -21,7 +21,7 @@ pub fn add_routes(edit router: http.Router<Text>) {
 pub type Name = Text where 1 <= it.char_count() <= 100
 
 data NewAccount is Json { name: Name, role: Role }
-data Added is Json, Row { id: Uuid }
+pub data Added is Json, Row { id: Uuid }
 
 fn add_account(operator: Operator, edit tx: Tx, new: NewAccount) -> Created<Added> {
   error.check(new.role is :household | :support, "The role must be household or support.")

@@ -1,5 +1,6 @@
 // The tables. `stet test` checks every statement in the program against them.
 import server/db
+import server/db_rules
 import server/idempotency_sql
 
 pub type Migrations {}
@@ -31,6 +32,34 @@ pub Migrations is db.Schema {
           comfort_low numeric(5, 2) not null,
           comfort_high numeric(5, 2) not null check (comfort_low <= comfort_high),
           unique (household_id, id))
+        """,
+    ),
+    db.step(
+      "create_device",
+      """
+        create table device (
+          id uuid primary key references account,
+          serial text not null unique,
+          stale_after_minutes int not null check (stale_after_minutes between 1 and 1440));
+        create domain whole_minute as timestamptz check (extract(epoch from value) % 60 = 0);
+        create table ownership (
+          id bigserial primary key,
+          device_id uuid not null references device,
+          household_id uuid not null references account,
+          starts_at whole_minute not null,
+          ends_at whole_minute check (starts_at < ends_at),
+          unique (device_id, starts_at),
+          unique (household_id, id))
+        """,
+    ),
+    // So a device's ownerships never overlap, and leave no time between them.
+    db_rules.always(
+      "ownership_ends_as_next_starts",
+      "ownership",
+      """
+        ends_at is not distinct from (
+          select min(later.starts_at) from ownership later
+          where later.device_id = ownership.device_id and later.starts_at > ownership.starts_at)
         """,
     ),
   ]

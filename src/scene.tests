@@ -49,3 +49,17 @@ pub fn run_sql(statement: Sql) {
     _ = db.execute(db.unchecked(statement))
   }
 }
+
+// Returns a time of day, such as "06:30", on the day that a scene starts.
+pub fn at(time: Str) -> Text { "2027-03-01T{time}:00.000Z" }
+
+// The owner has had it since midnight.
+pub fn add_device(owner: Account, serial: Str, stale_after: Int = 30) -> Account {
+  body = json.object()
+    .put("serial", serial)
+    .put("household_id", owner.id)
+    .put("starts_at", at("00:00"))
+    .put("stale_after_minutes", stale_after)
+    .finish()
+  signed_in(serial, operator().post("/devices", body).text_at("id"))
+}

@@ -1,0 +1,74 @@
+// Devices, and who has owned them.
+import error
+import json { Json }
+import sql { Row }
+import uuid { Uuid }
+import server/db { Page, Tx }
+import server/http { Created }
+import server/row
+import server/verbs { Verbs }
+import ./access { Household, Operator }
+import ./accounts { Added, Name }
+import ./dates { WholeMinute }
+import ./limits { Paging }
+import ./units { Lifetime }
+
+pub fn add_routes(edit router: http.Router<Text>) {
+  router.change("POST /devices", add_device)
+  router.read("GET /devices", list_devices)
+}
+
+fn check_is_household(edit tx: Tx, id: Uuid) {
+  if not access.is_household(edit tx, id) {
+    fail error.bad_request("There's no such household.", code: "unknown_household")
+  }
+}
+
+data NewDevice is Json {
+  serial: Name,
+  stale_after_minutes: Lifetime = 30,
+  household_id: Uuid,
+  starts_at: WholeMinute,
+}
+
+// A device has an account of its own, whose id it shares.
+fn add_device(operator: Operator, edit tx: Tx, new: NewDevice) -> Created<Added> {
+  dates.check_has_happened(new.starts_at, Clock.now())
+  check_is_household(edit tx, new.household_id)
+  added = row.required(tx.execute_one<Added>("""
+    insert into {access.all_accounts(operator)} (name, role) values ({new.serial}, 'device')
+    returning id
+    """))
+  _ = tx.execute_one<Added>("""
+    insert into {access.all_devices(operator)} (id, serial, stale_after_minutes)
+    values ({added.id}, {new.serial}, {new.stale_after_minutes})
+    on conflict (serial) do nothing returning id
+    """)
+    else fail error.conflict("A device has that serial already.", code: "serial_taken")
+  tx.execute("""
+    insert into {access.all_ownerships(operator)} (device_id, household_id, starts_at)
+    values ({added.id}, {new.household_id}, {new.starts_at})
+    """)
+  Created(added)
+}
+
+data OwnedDevice is Row {
+  ownership_id: Int,
+  device_id: Uuid,
+  serial: Text,
+  stale_after_minutes: Int,
+  starts_at: Moment,
+  ends_at: Moment?,
+}
+
+OwnedDevice is Json { writes_null = true }
+
+// A device that was sold and bought back is listed twice.
+fn list_devices(home: Household, paging: Paging) -> Page<OwnedDevice> {
+  rows: sql.Rows<OwnedDevice> = """
+    select ownership.id as ownership_id, device_id, serial, stale_after_minutes, starts_at, ends_at
+    from {access.own_ownerships(home)}
+    join {access.devices_ever_owned(home)} on device.id = ownership.device_id
+    """
+  db.page<OwnedDevice>(rows, "ownership_id", paging.page())
+}
