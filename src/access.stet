@@ -129,3 +129,16 @@ pub fn own_ownerships(home: Household) -> sql.Rows<Ownerships> {
 pub fn devices_ever_owned(home: Household) -> sql.Rows<Devices> {
   Devices.rows().where("id in (select ownership.device_id from {own_ownerships(home)})").read_only()
 }
+
+// ## Placements
+
+pub type Placements {}
+
+Placements is tables.OfMember {
+  name = "placement"
+  member_column = "household_id"
+}
+
+pub fn own_placements(home: Household) -> sql.Writable<Placements> {
+  Placements.writable(home.caller.owner())
+}

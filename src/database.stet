@@ -62,5 +62,20 @@ pub Migrations is db.Schema {
           where later.device_id = ownership.device_id and later.starts_at > ownership.starts_at)
         """,
     ),
+    db.step(
+      "create_placement",
+      """
+        create table placement (
+          id bigserial primary key,
+          household_id uuid not null,
+          ownership_id bigint not null,
+          room_id bigint,
+          starts_at whole_minute not null,
+          foreign key (household_id, ownership_id) references ownership (household_id, id),
+          foreign key (household_id, room_id) references room (household_id, id),
+          unique (household_id, ownership_id, starts_at));
+        create index placement_by_room on placement (household_id, room_id)
+        """,
+    ),
   ]
 }

@@ -18,6 +18,30 @@ pub fn add_routes(edit router: http.Router<Text>) {
   router.read("GET /devices", list_devices)
 }
 
+pub data Ownership is Row { id: Int, device_id: Uuid, starts_at: Moment, ends_at: Moment? }
+
+pub fn Ownership.covers(self, at: Moment) -> Bool {
+  @starts_at <= at and not (@ends_at is some(end) and end <= at)
+}
+
+// Oldest first. A device that the household has never owned gets 404, as if it didn't exist.
+pub fn ownerships_of(home: Household, edit tx: Tx, device_id: Uuid) -> List<Ownership> {
+  found = tx.all<Ownership>(
+    "select * from {access.own_ownerships(home)} where device_id = {device_id} order by starts_at"
+  )
+  if found.is_empty() { fail error.not_found() }
+  found
+}
+
+pub fn not_owned_then() -> error.Error {
+  error.conflict("The household didn't own the device then.", code: "not_owned_then")
+}
+
+pub fn ownership_at(home: Household, edit tx: Tx, device_id: Uuid, at: Moment) -> Ownership {
+  ownerships_of(home, edit tx, device_id).first_where(each => each.covers(at))
+    else fail not_owned_then()
+}
+
 fn check_is_household(edit tx: Tx, id: Uuid) {
   if not access.is_household(edit tx, id) {
     fail error.bad_request("There's no such household.", code: "unknown_household")

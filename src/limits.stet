@@ -9,6 +9,7 @@ import server/row
 pub type Paging = owned.Wanted<1_000>
 
 pub const rooms_per_household = 500
+pub const placements_per_ownership = 10_000
 
 // Fails unless one more row fits beside those that `count` counts.
 pub fn check_quota(edit tx: Tx, count: sql.Statement<Int>, most: Int) {

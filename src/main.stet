@@ -12,12 +12,14 @@ import ./access { Role }
 import ./accounts
 import ./database
 import ./devices
+import ./placements
 import ./rooms
 
 fn add_routes(edit router: http.Router<Text>) {
   accounts.add_routes(edit router)
   rooms.add_routes(edit router)
   devices.add_routes(edit router)
+  placements.add_routes(edit router)
   router.health("/healthz", () => true)
 }
 

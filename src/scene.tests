@@ -4,7 +4,7 @@ import json
 import keys { FakeKeys }
 import sql
 import server/db { Schema }
-import server/scenarios { TestClient, as_user }
+import server/scenarios { Reply, TestClient, as_user }
 import server/test_db
 import ./database
 import ./main
@@ -62,4 +62,10 @@ pub fn add_device(owner: Account, serial: Str, stale_after: Int = 30) -> Account
     .put("stale_after_minutes", stale_after)
     .finish()
   signed_in(serial, operator().post("/devices", body).text_at("id"))
+}
+
+pub fn place(home: Account, device: Account, room: Int?, time: Str) -> Reply {
+  room_id = if room is some(id) { "{id}" } else { "null" }
+  body = json.object().raw("room_id", room_id).put("starts_at", at(time)).finish()
+  home.client.post("/devices/{device.id}/placements", body)
 }

@@ -1,0 +1,39 @@
+import keys
+import server/scenarios
+import ./scene { add_device, add_household, add_room, at, with_server }
+
+with scenarios
+with Keys, keys.KeyChecks = scene.fake_keys()
+
+test "placements can be recorded in any order, and a second for one minute replaces the first" {
+  with_server(() => {
+    ann = add_household("ann")
+    (device, nursery) = (add_device(ann, "T-1"), add_room(ann, "Nursery"))
+    expect scene.place(ann, device, none, "05:00").status() == 201
+    expect scene.place(ann, device, add_room(ann, "Garage"), "01:00").status() == 201
+    expect scene.place(ann, device, nursery, "01:00").status() == 201
+
+    listed = ann.client.get("/devices/{device.id}/placements")
+    expect listed.int_at("items.size") == 2
+    expect listed.int_at("items.0.room_id") == nursery
+    expect listed.text_at("items.1.starts_at") == at("05:00")
+    expect listed.json_at("items.1.room_id") == "null"
+  })
+}
+
+test "a household places only its own device, in its own room, at a time when it had it" {
+  with_server(() => {
+    (ann, bo) = (add_household("ann"), add_household("bo"))
+    (device, anns, bos) = (add_device(ann, "T-1"), add_room(ann, "Hall"), add_room(bo, "Hall"))
+    path = "/devices/{device.id}/placements"
+    expect scene.place(bo, device, bos, "01:00").status() == 404
+    expect bo.client.get(path).status() == 404
+    expect scene.place(ann, device, bos, "01:00").status() == 404
+    expect scene.place(ann, device, anns, "10:00").text_at("code") == "in_future"
+    expect ann.client.post(path, `{"room_id":null,"starts_at":"2027-02-28T23:59:00Z"}`)
+        .text_at("code")
+      == "not_owned_then"
+    expect ann.client.post(path, `{"starts_at":"2027-03-01T01:00:00Z"}`).text_at("field")
+      == "room_id"
+  })
+}
