@@ -126,6 +126,19 @@ pub fn own_ownerships(home: Household) -> sql.Rows<Ownerships> {
   Ownerships.rows().where("household_id = {home.id()}").read_only()
 }
 
+// Ends the seller's present ownership, and starts the buyer's at the same moment. It's the only way
+// for a household to write an ownership.
+pub fn hand_over(seller: Household, edit tx: Tx, device_id: Uuid, buyer_id: Uuid, at: Moment) {
+  tx.must_change("""
+    update {Ownerships.rows()} set ends_at = {at}
+    where device_id = {device_id} and household_id = {seller.id()} and ends_at is null
+    """)
+  tx.execute("""
+    insert into {Ownerships.rows()} (device_id, household_id, starts_at)
+    values ({device_id}, {buyer_id}, {at})
+    """)
+}
+
 pub fn devices_ever_owned(home: Household) -> sql.Rows<Devices> {
   Devices.rows().where("id in (select ownership.device_id from {own_ownerships(home)})").read_only()
 }

@@ -16,9 +16,11 @@ import ./units { Lifetime }
 pub fn add_routes(edit router: http.Router<Text>) {
   router.change("POST /devices", add_device)
   router.read("GET /devices", list_devices)
+  router.change("POST /devices/:device_id/transfers", transfer)
 }
 
 pub data Ownership is Row { id: Int, device_id: Uuid, starts_at: Moment, ends_at: Moment? }
+pub Ownership is Json { writes_null = true }
 
 pub fn Ownership.covers(self, at: Moment) -> Bool {
   @starts_at <= at and not (@ends_at is some(end) and end <= at)
@@ -95,4 +97,23 @@ fn list_devices(home: Household, paging: Paging) -> Page<OwnedDevice> {
     join {access.devices_ever_owned(home)} on device.id = ownership.device_id
     """
   db.page<OwnedDevice>(rows, "ownership_id", paging.page())
+}
+
+data Transfer is Json { household_id: Uuid, starts_at: WholeMinute }
+
+// Replies with the seller's ownership, which has now ended.
+fn transfer(seller: Household, edit tx: Tx, device_id: Uuid, new: Transfer) -> Created<Ownership> {
+  ownerships = ownerships_of(seller, edit tx, device_id)
+  present = ownerships.first_where(each => each.ends_at is none)
+    else fail error.conflict("The device has been passed on already.", code: "not_owner")
+  dates.check_has_happened(new.starts_at, Clock.now())
+  if new.starts_at <= present.starts_at {
+    fail error.conflict("A sale has to come after the seller got the device.", code: "out_of_order")
+  }
+
+  error.check(new.household_id != seller.id(), "The buyer has to be another household.")
+  check_is_household(edit tx, new.household_id)
+  limits.check_quota(ownerships.size - 1, limits.sales_of_one_device)
+  access.hand_over(seller, edit tx, device_id, new.household_id, new.starts_at)
+  Created(Ownership { ..copy present, ends_at: new.starts_at })
 }

@@ -33,14 +33,11 @@ fn place(home: Household, edit tx: Tx, device_id: Uuid, new: NewPlacement) -> Cr
   if room_id is some(id) { _ = rooms.find(home, edit tx, id) }
 
   placements = access.own_placements(home)
-  limits.check_quota(
-    edit tx,
-    """
-      select count(*) from {placements}
-      where ownership_id = {ownership.id} and starts_at <> {new.starts_at}
-      """,
-    limits.placements_per_ownership,
-  )
+  used = row.required(tx.one<Int>("""
+    select count(*) from {placements}
+    where ownership_id = {ownership.id} and starts_at <> {new.starts_at}
+    """))
+  limits.check_quota(used, limits.placements_per_ownership)
   Created(row.required(tx.execute_one<Placement>("""
     insert into {placements} (ownership_id, room_id, starts_at)
     values ({ownership.id}, {room_id}, {new.starts_at})

@@ -43,7 +43,8 @@ fn Settings.check_range(self) {
 fn add_room(home: Household, edit tx: Tx, new: Settings) -> Created<Room> {
   new.check_range()
   rooms = access.own_rooms(home)
-  limits.check_quota(edit tx, "select count(*) from {rooms}", limits.rooms_per_household)
+  used = row.required(tx.one<Int>("select count(*) from {rooms}"))
+  limits.check_quota(used, limits.rooms_per_household)
   Created(row.required(tx.execute_one<Room>("""
     insert into {rooms} (name, comfort_low, comfort_high)
     values ({new.name}, {new.comfort_low}, {new.comfort_high}) returning *

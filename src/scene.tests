@@ -69,3 +69,8 @@ pub fn place(home: Account, device: Account, room: Int?, time: Str) -> Reply {
   body = json.object().raw("room_id", room_id).put("starts_at", at(time)).finish()
   home.client.post("/devices/{device.id}/placements", body)
 }
+
+pub fn sell(seller: Account, device: Account, buyer: Account, time: Str) -> Reply {
+  body = json.object().put("household_id", buyer.id).put("starts_at", at(time)).finish()
+  seller.client.post("/devices/{device.id}/transfers", body)
+}
