@@ -16,5 +16,5 @@
 4. My main sensor is used whenever it has a reading that counts. Otherwise another one in the room
    is, and a minute is unknown only if none has one.
 5. Measured and unknown minutes add up exactly to the period that I asked for.
-6. Uploading late, twice or out of order never changes my history from what it would have been.
+6. My history is the same whether a device's readings arrive late, twice or out of order.
 7. Only support can move a recorded date, and each repair is kept, with who made it and why.

@@ -12,6 +12,7 @@ import server/http { SignedIn, Staff }
 import server/row_ids
 import server/tables
 import server/verbs
+import ./units { Celsius }
 
 // ## Callers
 
@@ -39,6 +40,16 @@ pub Household is verbs.Caller<Text> {
   fn admit(take by: SignedIn<Text>, _given: (), edit _tx: verbs.NoDatabase) -> Household {
     if by.role != Int(Role.household) { fail error.forbidden() }
     Household { caller: by }
+  }
+}
+
+pub check Device { caller: SignedIn<Text> }
+
+pub Device is verbs.Caller<Text> {
+  checks = ["device"]
+  fn admit(take by: SignedIn<Text>, _given: (), edit _tx: verbs.NoDatabase) -> Device {
+    if by.role != Int(Role.device) { fail error.forbidden() }
+    Device { caller: by }
   }
 }
 
@@ -154,4 +165,31 @@ Placements is tables.OfMember {
 
 pub fn own_placements(home: Household) -> sql.Writable<Placements> {
   Placements.writable(home.caller.owner())
+}
+
+// ## Readings
+// A reading is stored with its device alone. Its household and room are worked out each time that
+// it's read, so it doesn't matter when it arrived, or whether a date has been repaired since.
+
+pub type Readings {}
+
+Readings is tables.OfMember {
+  name = "reading"
+  member_column = "device_id"
+}
+
+pub fn uploads_of(device: Device) -> sql.Writable<Readings> {
+  Readings.writable(device.caller.owner())
+}
+
+pub data Reading is Json, Row { device_id: Uuid, taken_at: Moment, celsius: Celsius }
+
+// The only way for a household to reach readings.
+pub fn readings_seen_by(home: Household) -> sql.Rows<Reading> {
+  Readings.whole().any_owner_read<Reading>("""
+    exists (
+      select 1 from {own_ownerships(home)}
+      where ownership.device_id = reading.device_id and ownership.starts_at <= reading.taken_at
+        and (ownership.ends_at is null or reading.taken_at < ownership.ends_at))
+    """)
 }

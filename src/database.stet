@@ -77,5 +77,16 @@ pub Migrations is db.Schema {
         create index placement_by_room on placement (household_id, room_id)
         """,
     ),
+    db.step(
+      "create_reading",
+      """
+        create table reading (
+          device_id uuid not null references device,
+          taken_at timestamptz not null,
+          celsius numeric(5, 2) not null check (celsius between -100 and 150),
+          primary key (device_id, taken_at))
+        """,
+    ),
+    db_rules.on_update("reading_is_final", "reading", "false"),
   ]
 }

@@ -13,6 +13,7 @@ import ./accounts
 import ./database
 import ./devices
 import ./placements
+import ./readings
 import ./rooms
 
 fn add_routes(edit router: http.Router<Text>) {
@@ -20,6 +21,7 @@ fn add_routes(edit router: http.Router<Text>) {
   rooms.add_routes(edit router)
   devices.add_routes(edit router)
   placements.add_routes(edit router)
+  readings.add_routes(edit router)
   router.health("/healthz", () => true)
 }
 

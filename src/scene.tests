@@ -74,3 +74,12 @@ pub fn sell(seller: Account, device: Account, buyer: Account, time: Str) -> Repl
   body = json.object().put("household_id", buyer.id).put("starts_at", at(time)).finish()
   seller.client.post("/devices/{device.id}/transfers", body)
 }
+
+// Each reading is a time of day, such as "06:30:15", and a temperature.
+pub fn upload(device: Account, readings: [(Str, Str)]) -> Reply {
+  items = readings.map(((time, celsius)) => {
+    json.object().put("taken_at", "2027-03-01T{time}Z").raw("celsius", celsius).finish()
+  })
+
+  device.client.post("/readings", json.object().raw("readings", "[{items.join(",")}]").finish())
+}

@@ -1,0 +1,81 @@
+// Devices upload readings, and a household lists those that were taken while it owned the device.
+import json { Json }
+import sql { Row }
+import uuid { Uuid }
+import server/db { Page, Tx }
+import server/http
+import server/verbs { Verbs }
+import ./access { Device, Household, Reading }
+import ./dates
+import ./devices
+import ./limits { Paging }
+import ./units { Celsius, Degrees }
+
+pub fn add_routes(edit router: http.Router<Text>) {
+  // A batch is safe to send again as it is, so it needs no key.
+  router.with(http.Options { max_body: 256 << 10 }, group => {
+    group.change("POST /readings", upload, key: :ignored)
+  })
+
+  router.query("GET /devices/:device_id/readings", list_readings)
+}
+
+// How far ahead a device's clock may run.
+const clock_slack = 5m
+
+data Sent is Json { taken_at: Moment, celsius: Degrees }
+type SentList = List<Sent> where it.size <= 1_000
+data Batch is Json { readings: SentList }
+
+data NewReading is Row { taken_at: Moment, celsius: Celsius }
+
+type Fault = in_future | clock_not_set | impossible_temperature | differs_from_stored
+type Verdict = added(NewReading) | duplicate | rejected(Fault)
+
+// `stored` is the temperature that the device has already given for that moment.
+fn judge(sent: Sent, stored: Celsius?, now: Moment) -> Verdict {
+  if sent.taken_at < dates.earliest { return :rejected(:clock_not_set) }
+  if sent.taken_at > now + clock_slack { return :rejected(:in_future) }
+  celsius = Celsius.of(sent.celsius) else return :rejected(:impossible_temperature)
+  match stored {
+    none => :added(NewReading { taken_at: sent.taken_at, celsius })
+    some(first) => if first == celsius { :duplicate } else { :rejected(:differs_from_stored) }
+  }
+}
+
+data Rejection { index: Int, reason: Fault }
+data Receipt is Json { added: Int, duplicates: Int, rejected: List<Rejection> }
+
+// A bad reading is rejected by itself, or a device could never get past it to send the rest.
+fn upload(device: Device, edit tx: Tx, batch: Batch) -> Receipt {
+  (rows, now) = (access.uploads_of(device), Clock.now())
+  moments = batch.readings.map(each => each.taken_at).filter(at => at >= dates.earliest)
+  found = tx.all<NewReading>("select * from {rows} where taken_at = any({moments})")
+  var stored = Map.of(found, each => (each.taken_at, each.celsius))
+
+  var added = List<NewReading>(), duplicates = 0, rejected = List<Rejection>()
+  for index, sent in batch.readings {
+    match judge(sent, stored.get(sent.taken_at), now) {
+      :added(reading) => {
+        stored[reading.taken_at] = reading.celsius
+        added.push(reading)
+      }
+      :duplicate => duplicates += 1
+      :rejected(reason) => rejected.push(Rejection { index, reason })
+    }
+  }
+
+  added.sort_by(each => each.taken_at)  // So two batches that overlap can't deadlock.
+  _ = tx.insert_all(rows, added)
+  Receipt { added: added.size, duplicates, rejected }
+}
+
+fn list_readings(home: Household, edit tx: Tx, device_id: Uuid, paging: Paging) -> Page<Reading> {
+  ownerships = devices.ownerships_of(home, edit tx, device_id)
+
+  // These bounds only save scanning past other owners' readings.
+  var rows = access.readings_seen_by(home)
+    .where("device_id = {device_id} and taken_at >= {ownerships[0].starts_at}")
+  if ownerships[ownerships.size - 1].ends_at is some(end) { rows = rows.where("taken_at < {end}") }
+  tx.page<Reading>(rows, "device_id, taken_at", paging.page())
+}

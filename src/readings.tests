@@ -1,0 +1,84 @@
+import keys
+import tasks
+import server/scenarios { kill, start }
+import ./scene { Account, add_device, add_household, with_server }
+
+with scenarios
+with Keys, keys.KeyChecks = scene.fake_keys()
+
+fn seen(home: Account, device: Account) -> Text {
+  listed = home.client.get("/devices/{device.id}/readings")
+  List.filled_by(listed.int_at("items.size"), i => listed.json_at("items.{i}.celsius")).join(" ")
+}
+
+test "readings that are uploaded after a sale go to whoever owned the device when they were taken" {
+  with_server(() => {
+    (ann, bo, cy) = (add_household("ann"), add_household("bo"), add_household("cy"))
+    device = add_device(ann, "T-1")
+    _ = scene.sell(ann, device, bo, "04:00")
+    _ = scene.sell(bo, device, ann, "06:00")
+    _ = scene.upload(device, [("06:00:00", "4"), ("04:00:00", "2"), ("05:59:59.999999", "3")])
+    _ = scene.upload(device, [("03:59:59.999999", "1")])
+    expect seen(ann, device) == "1.00 4.00"
+    expect seen(bo, device) == "2.00 3.00"
+    expect cy.client.get("/devices/{device.id}/readings").status() == 404
+
+    next = ann.client.get("/devices/{device.id}/readings?limit=1").text_at("next")
+    expect ann.client.get("/devices/{device.id}/readings?after={next}").json_at("items.0.celsius")
+      == "4.00"
+  })
+}
+
+test "a bad reading is rejected, and the rest of its batch is kept" {
+  with_server(() => {
+    ann = add_household("ann")
+    device = add_device(ann, "T-1")
+    _ = scene.upload(device, [("01:00:00", "20")])
+    receipt = scene.upload(device, [
+      ("01:00:00", "20"),
+      ("01:00:00", "25"),
+      ("02:00:00", "-127"),
+      ("09:06:00", "21"),
+      ("09:05:00", "22"),
+      ("09:05:00", "22"),
+      ("09:05:00", "23"),
+    ])
+    expect receipt.int_at("added") == 1 and receipt.int_at("duplicates") == 2
+    expect receipt.json_at("rejected")
+      == `[{"index":1,"reason":"differs_from_stored"},{"index":2,"reason":"impossible_temperature"},`
+        + `{"index":3,"reason":"in_future"},{"index":6,"reason":"differs_from_stored"}]`
+
+    for year in ["0000", "1970"] {
+      body = `{"readings":[{"taken_at":"YEAR-01-01T00:00:00Z","celsius":20}]}`.replace("YEAR", year)
+      expect device.client.post("/readings", body).text_at("rejected.0.reason") == "clock_not_set"
+    }
+
+    far = `{"readings":[{"taken_at":"9999-12-31T23:59:59Z","celsius":20}]}`
+    expect device.client.post("/readings", far).text_at("rejected.0.reason") == "in_future"
+    expect scene.upload(device, []).int_at("added") == 0
+    expect seen(ann, device) == "20.00 22.00"
+  })
+}
+
+test "only a device uploads, and it can't read anything" {
+  with_server(() => {
+    ann = add_household("ann")
+    device = add_device(ann, "T-1")
+    expect scene.upload(ann, [("01:00:00", "20")]).status() == 403
+    expect device.client.get("/devices/{device.id}/readings").status() == 403
+    expect scene.add_support("sam").client.get("/devices/{device.id}/readings").status() == 403
+  })
+}
+
+test "a batch that's sent three times at once is stored once, and outlasts a kill" {
+  with_server(() => {
+    ann = add_household("ann")
+    device = add_device(ann, "T-1")
+    receipts = tasks.map_index(3, _ => scene.upload(device, [("01:00:00", "1"), ("02:00:00", "2")]))
+    expect receipts.sum(each => each.int_at("added")) == 2
+    expect receipts.sum(each => each.int_at("duplicates")) == 4
+    kill()
+    start([])
+    expect seen(ann, device) == "1.00 2.00"
+  })
+}
