@@ -167,6 +167,19 @@ pub fn own_placements(home: Household) -> sql.Writable<Placements> {
   Placements.writable(home.caller.owner())
 }
 
+// ## Main sensors
+
+pub type MainSensors {}
+
+MainSensors is tables.OfMember {
+  name = "main_sensor"
+  member_column = "household_id"
+}
+
+pub fn own_main_sensors(home: Household) -> sql.Writable<MainSensors> {
+  MainSensors.writable(home.caller.owner())
+}
+
 // ## Readings
 // A reading is stored with its device alone. Its household and room are worked out each time that
 // it's read, so it doesn't matter when it arrived, or whether a date has been repaired since.

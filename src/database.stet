@@ -88,5 +88,18 @@ pub Migrations is db.Schema {
         """,
     ),
     db_rules.on_update("reading_is_final", "reading", "false"),
+    db.step(
+      "create_main_sensor",
+      """
+        create table main_sensor (
+          id bigserial primary key,
+          household_id uuid not null,
+          room_id bigint not null,
+          device_id uuid references device,
+          starts_at whole_minute not null,
+          foreign key (household_id, room_id) references room (household_id, id),
+          unique (household_id, room_id, starts_at))
+        """,
+    ),
   ]
 }

@@ -12,6 +12,7 @@ import ./access { Role }
 import ./accounts
 import ./database
 import ./devices
+import ./main_sensors
 import ./placements
 import ./readings
 import ./rooms
@@ -22,6 +23,7 @@ fn add_routes(edit router: http.Router<Text>) {
   devices.add_routes(edit router)
   placements.add_routes(edit router)
   readings.add_routes(edit router)
+  main_sensors.add_routes(edit router)
   router.health("/healthz", () => true)
 }
 

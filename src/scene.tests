@@ -83,3 +83,9 @@ pub fn upload(device: Account, readings: [(Str, Str)]) -> Reply {
 
   device.client.post("/readings", json.object().raw("readings", "[{items.join(",")}]").finish())
 }
+
+pub fn designate(home: Account, room: Int, device_id: Str?, time: Str) -> Reply {
+  device = if device_id is some(id) { json.quote(id) } else { "null" }
+  body = json.object().raw("device_id", device).put("starts_at", at(time)).finish()
+  home.client.post("/rooms/{room}/main-sensors", body)
+}
