@@ -1,5 +1,7 @@
-// The times that callers send.
+// The times that callers send, and their minutes.
 import error
+import server/http
+import ./units { Minute, Span }
 
 // The start of 2000. Anything earlier comes from a clock that was never set.
 pub const earliest = Moment.from_seconds(946_684_800)
@@ -15,4 +17,32 @@ pub fn check_has_happened(at: WholeMinute, now: Moment) {
   if at > now.round_up(1m) {
     fail error.bad_request("That's in the future.", code: "in_future")
   }
+}
+
+// Returns the minute that a moment is in.
+pub fn minute_of(at: Moment) -> Minute {
+  claim result * 60_000_000 <= at.micros() < (result + 1) * 60_000_000
+
+  at.micros().floor_div(60_000_000)
+}
+
+pub fn start_of(minute: Minute) -> Moment {
+  claim result.micros() == minute * 60_000_000
+
+  Moment.from_seconds(minute * 60)
+}
+
+pub data Period is http.Query { from: WholeMinute, until: WholeMinute }
+
+pub fn Period.span(self, most_days: Int) -> Span {
+  claim if succeeds {
+    result.from * 60_000_000 == @from.micros() and result.until * 60_000_000 == @until.micros()
+  }
+
+  error.check(@from < @until, "from has to be before until.")
+  if @until - @from > 24h * most_days {
+    fail error.bad_request("The period can be at most {most_days} days.", code: "period_too_long")
+  }
+
+  Span { from: minute_of(@from), until: minute_of(@until) }
 }

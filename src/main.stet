@@ -12,6 +12,7 @@ import ./access { Role }
 import ./accounts
 import ./database
 import ./devices
+import ./history
 import ./main_sensors
 import ./placements
 import ./readings
@@ -24,6 +25,7 @@ fn add_routes(edit router: http.Router<Text>) {
   placements.add_routes(edit router)
   readings.add_routes(edit router)
   main_sensors.add_routes(edit router)
+  history.add_routes(edit router)
   router.health("/healthz", () => true)
 }
 

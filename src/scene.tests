@@ -89,3 +89,14 @@ pub fn designate(home: Account, room: Int, device_id: Str?, time: Str) -> Reply 
   body = json.object().raw("device_id", device).put("starts_at", at(time)).finish()
   home.client.post("/rooms/{room}/main-sensors", body)
 }
+
+// Returns a room's history with each stretch as its start and its temperature, or a ? for unknown.
+pub fn history(home: Account, room: Int, from: Str, until: Str) -> Text {
+  reply = home.client.get("/rooms/{room}/history?from={at(from)}&until={at(until)}")
+  List
+    .filled_by(reply.int_at("stretches.size"), i => {
+      celsius = reply.json_at("stretches.{i}.celsius").replace("null", "?").trim_suffix(".00")
+      "{reply.text_at("stretches.{i}.from")[11..16]}={celsius}"
+    })
+    .join(" ")
+}

@@ -1,0 +1,80 @@
+// Loads what a room's temperature is worked out from.
+import sql { Row }
+import uuid { Uuid }
+import server/db { Tx }
+import ./access { Household }
+import ./dates { minute_of, start_of }
+import ./main_sensors
+import ./placements
+import ./sensor { Placement, Reading, Sensor }
+import ./series { Designation, Evidence }
+import ./units { Celsius, Lifetime, Span }
+
+data Visitor is Row {
+  id: Int,
+  device_id: Uuid,
+  starts_at: Moment,
+  ends_at: Moment?,
+  stale_after_minutes: Lifetime,
+}
+
+pub fn load(home: Household, edit tx: Tx, room_id: Int, span: Span, now: Moment) -> Evidence {
+  var sensors = List<Sensor>()
+  for visitor in visitors(home, edit tx, room_id, span) {
+    // A device that's still owned says nothing of the minutes that haven't begun.
+    until = if visitor.ends_at is some(end) { minute_of(end) } else { minute_of(now) + 1 }
+    sensors.push(Sensor {
+      device: visitor.device_id,
+      owned: Span { from: minute_of(visitor.starts_at), until },
+      stale_after: visitor.stale_after_minutes,
+      placements: placements_of(home, edit tx, visitor),
+      readings: readings_of(home, edit tx, visitor, span),
+    })
+  }
+
+  chosen = tx.all<main_sensors.MainSensor>(
+    "select * from {access.own_main_sensors(home)} where room_id = {room_id} order by starts_at"
+  )
+  designations =
+    chosen.map(each => Designation { from: minute_of(each.starts_at), device: each.device_id })
+  Evidence { room: room_id, sensors, designations }
+}
+
+// The ownerships whose device was placed in the room for some of the span, oldest first.
+fn visitors(home: Household, edit tx: Tx, room_id: Int, span: Span) -> List<Visitor> {
+  (from, until, placed) = (start_of(span.from), start_of(span.until), access.own_placements(home))
+  tx.all<Visitor>("""
+    select ownership.id, device_id, starts_at, ends_at, stale_after_minutes
+    from {access.own_ownerships(home)}
+    join {access.devices_ever_owned(home)} on device.id = ownership.device_id
+    where starts_at < {until} and (ends_at is null or ends_at > {from}) and ownership.id in (
+      select put.ownership_id from {placed} put
+      where put.room_id = {room_id} and put.starts_at < {until} and not exists (
+        select 1 from {placed} moved
+        where moved.ownership_id = put.ownership_id
+          and moved.starts_at > put.starts_at and moved.starts_at <= {from}))
+    order by starts_at, ownership.id
+    """)
+}
+
+fn placements_of(home: Household, edit tx: Tx, visitor: Visitor) -> List<Placement> {
+  rows = tx.all<placements.Placement>("""
+    select * from {access.own_placements(home)} where ownership_id = {visitor.id} order by starts_at
+    """)
+  rows.map(each => Placement { from: minute_of(each.starts_at), room: each.room_id })
+}
+
+data LastInMinute is Row { taken_at: Moment, celsius: Celsius }
+
+// The last reading of each minute, from far enough back to cover the start of the span.
+fn readings_of(home: Household, edit tx: Tx, visitor: Visitor, span: Span) -> List<Reading> {
+  rows = tx.all<LastInMinute>("""
+    select distinct on (date_bin('1 minute', taken_at, 'epoch')) taken_at, celsius
+    from {access.readings_seen_by(home)}
+    where device_id = {visitor.device_id}
+      and taken_at >= {start_of(span.from - visitor.stale_after_minutes)}
+      and taken_at < {start_of(span.until)}
+    order by date_bin('1 minute', taken_at, 'epoch'), taken_at desc
+    """)
+  rows.map(each => Reading { taken: minute_of(each.taken_at), celsius: each.celsius })
+}
