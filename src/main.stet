@@ -16,6 +16,7 @@ import ./history
 import ./main_sensors
 import ./placements
 import ./readings
+import ./report
 import ./rooms
 
 fn add_routes(edit router: http.Router<Text>) {
@@ -26,6 +27,7 @@ fn add_routes(edit router: http.Router<Text>) {
   readings.add_routes(edit router)
   main_sensors.add_routes(edit router)
   history.add_routes(edit router)
+  report.add_routes(edit router)
   router.health("/healthz", () => true)
 }
 
