@@ -23,7 +23,7 @@ pub Role is Row
 
 // Whoever runs the service. They add accounts and devices, and hand out tokens. Support can't,
 // since a household's token would show them its temperatures.
-pub check Operator { staff: Staff<Text> }
+pub check Operator { pub staff: Staff<Text> }
 
 pub Operator is verbs.Caller<Text> {
   checks = ["operator"]
@@ -130,7 +130,10 @@ Ownerships is tables.Shared {
 }
 
 pub fn all_devices(_: Operator) -> sql.Writable<Devices, sql.Everyone> { Devices.rows() }
-pub fn all_ownerships(_: Operator) -> sql.Writable<Ownerships, sql.Everyone> { Ownerships.rows() }
+
+pub fn all_ownerships(_: Staff<Text>) -> sql.Writable<Ownerships, sql.Everyone> {
+  Ownerships.rows()
+}
 
 // Past and present. None of them says who else has owned the device.
 pub fn own_ownerships(home: Household) -> sql.Rows<Ownerships> {
@@ -206,3 +209,11 @@ pub fn readings_seen_by(home: Household) -> sql.Rows<Reading> {
         and (ownership.ends_at is null or reading.taken_at < ownership.ends_at))
     """)
 }
+
+// ## Support
+// Staff reach every household's dates, but no readings.
+
+pub type Repairs {}
+Repairs is tables.Shared { name = "repair" }
+
+pub fn repairs(_: Staff<Text>) -> sql.Writable<Repairs, sql.Everyone> { Repairs.rows() }

@@ -101,5 +101,21 @@ pub Migrations is db.Schema {
           unique (household_id, room_id, starts_at))
         """,
     ),
+    db.step(
+      "create_repair",
+      """
+        create table repair (
+          id bigserial primary key,
+          kind text not null,
+          record_id bigint not null,
+          old_starts_at whole_minute not null,
+          new_starts_at whole_minute not null,
+          reason text not null,
+          made_by text not null,
+          made_at timestamptz not null default now())
+        """,
+    ),
+    db_rules.on_update("repair_is_final", "repair", "false"),
+    db_rules.on_delete("repair_is_kept", "repair", "false"),
   ]
 }

@@ -19,7 +19,14 @@ pub fn add_routes(edit router: http.Router<Text>) {
   router.change("POST /devices/:device_id/transfers", transfer)
 }
 
-pub data Ownership is Row { id: Int, device_id: Uuid, starts_at: Moment, ends_at: Moment? }
+pub data Ownership is Row {
+  id: Int,
+  device_id: Uuid,
+  household_id: Uuid,
+  starts_at: Moment,
+  ends_at: Moment?,
+}
+
 pub Ownership is Json { writes_null = true }
 
 pub fn Ownership.covers(self, at: Moment) -> Bool {
@@ -72,7 +79,7 @@ fn add_device(operator: Operator, edit tx: Tx, new: NewDevice) -> Created<Added>
     """)
     else fail error.conflict("A device has that serial already.", code: "serial_taken")
   tx.execute("""
-    insert into {access.all_ownerships(operator)} (device_id, household_id, starts_at)
+    insert into {access.all_ownerships(operator.staff)} (device_id, household_id, starts_at)
     values ({added.id}, {new.household_id}, {new.starts_at})
     """)
   Created(added)

@@ -18,6 +18,7 @@ import ./placements
 import ./readings
 import ./report
 import ./rooms
+import ./support
 
 fn add_routes(edit router: http.Router<Text>) {
   accounts.add_routes(edit router)
@@ -28,6 +29,7 @@ fn add_routes(edit router: http.Router<Text>) {
   main_sensors.add_routes(edit router)
   history.add_routes(edit router)
   report.add_routes(edit router)
+  support.add_routes(edit router)
   router.health("/healthz", () => true)
 }
 

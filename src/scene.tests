@@ -100,3 +100,9 @@ pub fn history(home: Account, room: Int, from: Str, until: Str) -> Text {
     })
     .join(" ")
 }
+
+// `record` is a path below /support, such as "ownerships/2".
+pub fn repair(staff: Account, record: Str, time: Str) -> Reply {
+  body = json.object().put("starts_at", at(time)).put("reason", "wrong date").finish()
+  staff.client.patch("/support/{record}", body)
+}

@@ -1,0 +1,75 @@
+import keys
+import tasks
+import server/scenarios
+import ./scene {
+  Account, add_device, add_household, add_room, add_support, at, history, place, repair,
+  with_server,
+}
+
+with scenarios
+with Keys, keys.KeyChecks = scene.fake_keys()
+
+// Returns the path of a device's nth ownership.
+fn ownership(staff: Account, device: Account, n: Int) -> Text {
+  "ownerships/{staff.client.get("/support/devices/{device.id}/ownerships").int_at("items.{n}.id")}"
+}
+
+test "repairing a sale's date moves readings between the two households, and can be undone" {
+  with_server(() => {
+    (ann, bo, sam) = (add_household("ann"), add_household("bo"), add_support("sam"))
+    (device, anns, bos) = (add_device(ann, "T-1", 600), add_room(ann, "Hall"), add_room(bo, "Den"))
+    _ = place(ann, device, anns, "00:00")
+    _ = scene.sell(ann, device, bo, "02:00")
+    _ = place(bo, device, bos, "02:00")
+    _ = scene.upload(device, [("01:00:00", "1"), ("02:30:00", "2"), ("04:00:00", "3")])
+    sale = ownership(sam, device, 1)
+
+    expect repair(sam, sale, "03:00").text_at("starts_at") == at("03:00")
+    expect history(ann, anns, "00:00", "05:00") == "00:00=? 01:00=1 02:30=2 03:00=?"
+    expect history(bo, bos, "00:00", "05:00") == "00:00=? 04:00=3"
+    expect bo.client.get("/devices/{device.id}/readings").int_at("items.size") == 1
+
+    expect repair(sam, sale, "02:00").status() == 200
+    expect history(ann, anns, "00:00", "05:00") == "00:00=? 01:00=1 02:00=?"
+    expect history(bo, bos, "00:00", "05:00") == "00:00=? 02:30=2 04:00=3"
+
+    log = sam.client.get("/support/repairs")
+    expect log.int_at("items.size") == 2
+    expect log.text_at("items.1.old_starts_at") == at("02:00")
+    expect log.text_at("items.1.new_starts_at") == at("03:00")
+    expect (log.text_at("items.1.made_by"), log.text_at("items.1.reason")) == (sam.id, "wrong date")
+    expect scene.run_sql("delete from repair") fails error.Error { status: 500, .. }
+  })
+}
+
+test "only support repairs a sale, with a reason, and keeps the owners in order" {
+  with_server(() => {
+    (ann, bo, sam) = (add_household("ann"), add_household("bo"), add_support("sam"))
+    device = add_device(ann, "T-1")
+    _ = scene.sell(ann, device, bo, "02:00")
+    _ = scene.sell(bo, device, ann, "04:00")
+    sale = ownership(sam, device, 1)
+    expect repair(bo, sale, "01:00").status() == 403
+    expect repair(sam, sale, "00:00").text_at("code") == "out_of_order"
+    expect repair(sam, sale, "04:00").text_at("code") == "out_of_order"
+    expect repair(sam, ownership(sam, device, 2), "10:00").text_at("code") == "in_future"
+    expect repair(sam, "ownerships/99", "01:00").status() == 404
+    expect sam.client.patch("/support/{sale}", `{"starts_at":"2027-03-01T01:00:00Z","reason":" "}`)
+        .text_at("field")
+      == "reason"
+    expect sam.client.get("/support/repairs").int_at("items.size") == 0
+    expect repair(sam, ownership(sam, device, 0), "01:59").status() == 200
+  })
+}
+
+test "of two repairs at once that would cross, only one is made" {
+  with_server(() => {
+    (ann, bo, sam) = (add_household("ann"), add_household("bo"), add_support("sam"))
+    device = add_device(ann, "T-1")
+    _ = scene.sell(ann, device, bo, "02:00")
+    _ = scene.sell(bo, device, ann, "06:00")
+    (sales, times) = ([ownership(sam, device, 1), ownership(sam, device, 2)], ["05:00", "03:00"])
+    expect tasks.map_index(2, i => repair(sam, sales[i], times[i]).status()).sorted() == [200, 409]
+    expect sam.client.get("/support/repairs").int_at("items.size") == 1
+  })
+}
