@@ -217,3 +217,11 @@ pub type Repairs {}
 Repairs is tables.Shared { name = "repair" }
 
 pub fn repairs(_: Staff<Text>) -> sql.Writable<Repairs, sql.Everyone> { Repairs.rows() }
+
+pub fn all_placements(staff: Staff<Text>) -> sql.Writable<Placements, sql.Everyone> {
+  Placements.whole().for_staff(staff)
+}
+
+pub fn all_main_sensors(staff: Staff<Text>) -> sql.Writable<MainSensors, sql.Everyone> {
+  MainSensors.whole().for_staff(staff)
+}

@@ -117,5 +117,9 @@ pub Migrations is db.Schema {
     ),
     db_rules.on_update("repair_is_final", "repair", "false"),
     db_rules.on_delete("repair_is_kept", "repair", "false"),
+    db.step(
+      "index_main_sensor",
+      "create index main_sensor_by_room on main_sensor (room_id, starts_at)",
+    ),
   ]
 }

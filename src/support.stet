@@ -5,22 +5,29 @@ import sql { Row }
 import uuid { Uuid }
 import server/db { Page, Tx }
 import server/http { Staff }
+import server/row
 import server/verbs { Verbs }
 import ./access
 import ./dates { WholeMinute }
 import ./devices { Ownership }
 import ./limits { Paging }
+import ./main_sensors { MainSensor }
+import ./placements { Placement }
 
 pub fn add_routes(edit router: http.Router<Text>) {
   router.read("GET /support/devices/:device_id/ownerships", list_ownerships)
   router.change("PATCH /support/ownerships/:id", repair_ownership)
+  router.read("GET /support/devices/:device_id/placements", list_placements)
+  router.change("PATCH /support/placements/:id", repair_placement)
+  router.read("GET /support/rooms/:room_id/main-sensors", list_main_sensors)
+  router.change("PATCH /support/main-sensors/:id", repair_main_sensor)
   router.read("GET /support/repairs", list_repairs)
 }
 
 type Reason = Text where not it.is_blank() and it.char_count() <= 1_000
 data NewDate is Json { starts_at: WholeMinute, reason: Reason }
 
-type Kind = ownership
+type Kind = ownership | placement | main_sensor
 Kind is Row
 
 data Repair is Json, Row {
@@ -74,4 +81,65 @@ fn repair_ownership(staff: Staff<Text>, edit tx: Tx, id: Int, new: NewDate) -> O
   tx.must_change("update {rows} set starts_at = {new.starts_at} where id = {id}")
   log_repair(staff, edit tx, :ownership, id, bought.starts_at, new)
   Ownership { ..bought, starts_at: new.starts_at }
+}
+
+// ## Placements and main sensors
+// Each may move past the others, since it simply lasts until whichever is next.
+
+fn minute_taken() -> error.Error {
+  error.conflict("Another one starts in that minute.", code: "minute_taken")
+}
+
+fn list_placements(staff: Staff<Text>, device_id: Uuid, paging: Paging) -> Page<Placement> {
+  ownerships = access.all_ownerships(staff).where("device_id = {device_id}")
+  rows = access.all_placements(staff).where(
+    "(household_id, ownership_id) in (select ownership.household_id, ownership.id from {ownerships})"
+  )
+  db.page<Placement>(rows, "starts_at, id", paging.page())
+}
+
+fn repair_placement(staff: Staff<Text>, edit tx: Tx, id: Int, new: NewDate) -> Placement {
+  rows = access.all_placements(staff)
+  placement = error.found(tx.find<Placement>(rows, id))
+  dates.check_has_happened(new.starts_at, Clock.now())
+  ownership = row.required(tx.find<Ownership>(access.all_ownerships(staff), placement.ownership_id))
+  if not ownership.covers(new.starts_at) { fail devices.not_owned_then() }
+  rival = tx.one<Int>("""
+    select id from {rows} where household_id = {ownership.household_id}
+      and ownership_id = {ownership.id} and starts_at = {new.starts_at} and id <> {id}
+    """)
+  if rival is not none { fail minute_taken() }
+
+  tx.must_change("update {rows} set starts_at = {new.starts_at} where id = {id}")
+  log_repair(staff, edit tx, :placement, id, placement.starts_at, new)
+  Placement { ..placement, starts_at: new.starts_at }
+}
+
+fn list_main_sensors(staff: Staff<Text>, room_id: Int, paging: Paging) -> Page<MainSensor> {
+  rows = access.all_main_sensors(staff).where("room_id = {room_id}")
+  db.page<MainSensor>(rows, "starts_at, id", paging.page())
+}
+
+data HouseholdsChoice is Row { household_id: Uuid, choice: MainSensor }
+
+fn repair_main_sensor(staff: Staff<Text>, edit tx: Tx, id: Int, new: NewDate) -> MainSensor {
+  rows = access.all_main_sensors(staff)
+  HouseholdsChoice { household_id, choice } = error.found(tx.find<HouseholdsChoice>(rows, id))
+  dates.check_has_happened(new.starts_at, Clock.now())
+  if choice.device_id is some(device_id) {
+    ownerships = tx.all<Ownership>("""
+      select * from {access.all_ownerships(staff)}
+      where device_id = {device_id} and household_id = {household_id}
+      """)
+    if not ownerships.any(each => each.covers(new.starts_at)) { fail devices.not_owned_then() }
+  }
+
+  rival = tx.one<Int>("""
+    select id from {rows} where room_id = {choice.room_id} and starts_at = {new.starts_at} and id <> {id}
+    """)
+  if rival is not none { fail minute_taken() }
+
+  tx.must_change("update {rows} set starts_at = {new.starts_at} where id = {id}")
+  log_repair(staff, edit tx, :main_sensor, id, choice.starts_at, new)
+  MainSensor { ..choice, starts_at: new.starts_at }
 }

@@ -73,3 +73,46 @@ test "of two repairs at once that would cross, only one is made" {
     expect sam.client.get("/support/repairs").int_at("items.size") == 1
   })
 }
+
+test "repairing a move's date moves readings between the two rooms, within the ownership" {
+  with_server(() => {
+    (ann, bo, sam) = (add_household("ann"), add_household("bo"), add_support("sam"))
+    (device, hall, shed) = (add_device(ann, "T-1"), add_room(ann, "Hall"), add_room(ann, "Shed"))
+    _ = place(ann, device, hall, "00:00")
+    _ = place(ann, device, shed, "01:00")
+    _ = scene.sell(ann, device, bo, "05:00")
+    _ = scene.upload(device, [("01:50:00", "20"), ("02:10:00", "5")])
+    move =
+      "placements/{sam.client.get("/support/devices/{device.id}/placements").int_at("items.1.id")}"
+
+    expect repair(ann, move, "02:00").status() == 403
+    expect repair(sam, move, "00:00").text_at("code") == "minute_taken"
+    expect repair(sam, move, "05:00").text_at("code") == "not_owned_then"
+    expect repair(sam, move, "02:00").status() == 200
+    expect history(ann, hall, "00:00", "05:00") == "00:00=? 01:50=20 02:00=?"
+    expect history(ann, shed, "00:00", "05:00") == "00:00=? 02:10=5 02:40=?"
+    expect sam.client.get("/support/repairs").text_at("items.0.kind") == "placement"
+  })
+}
+
+test "repairing a main sensor's date changes which device is preferred" {
+  with_server(() => {
+    (ann, bo, sam) = (add_household("ann"), add_household("bo"), add_support("sam"))
+    (room, first, second) = (add_room(ann, "Hall"), add_device(ann, "T-1"), add_device(ann, "T-2"))
+    for device in [first, second] { _ = place(ann, device, room, "00:00") }
+    _ = scene.designate(ann, room, first.id, "00:00")
+    _ = scene.designate(ann, room, second.id, "01:10")
+    _ = scene.sell(ann, second, bo, "05:00")
+    _ = scene.upload(first, [("01:00:00", "1")])
+    _ = scene.upload(second, [("01:00:00", "2")])
+    choice =
+      "main-sensors/{sam.client.get("/support/rooms/{room}/main-sensors").int_at("items.1.id")}"
+
+    expect repair(ann, choice, "01:20").status() == 403
+    expect repair(sam, choice, "00:00").text_at("code") == "minute_taken"
+    expect repair(sam, choice, "05:00").text_at("code") == "not_owned_then"
+    expect repair(sam, choice, "01:20").status() == 200
+    expect history(ann, room, "01:00", "02:00") == "01:00=1 01:20=2 01:30=?"
+    expect sam.client.get("/support/repairs").text_at("items.0.kind") == "main_sensor"
+  })
+}
