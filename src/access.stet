@@ -18,7 +18,6 @@ import ./units { Celsius }
 
 // In order of rank, since the library knows a role by its number. The operator has no account.
 pub type Role = device | household | support | operator
-pub Role is Json
 pub Role is Row
 
 // Whoever runs the service. They add accounts and devices, and hand out tokens. Support can't,

@@ -1,5 +1,4 @@
 // The operator adds accounts, and hands out their tokens.
-import error
 import json { Json }
 import sql { Row }
 import uuid { Uuid }
@@ -20,11 +19,14 @@ pub fn add_routes(edit router: http.Router<Text>) {
 
 pub type Name = Text where 1 <= it.char_count() <= 100
 
-data NewAccount is Json { name: Name, role: Role }
+// A device gets its account when it's added, and the operator needs none.
+type NewRole = household | support
+NewRole is Row
+
+data NewAccount is Json { name: Name, role: NewRole }
 pub data Added is Json, Row { id: Uuid }
 
 fn add_account(operator: Operator, edit tx: Tx, new: NewAccount) -> Created<Added> {
-  error.check(new.role is :household | :support, "The role must be household or support.")
   Created(row.required(tx.execute_one<Added>("""
     insert into {access.all_accounts(operator)} (name, role) values ({new.name}, {new.role})
     returning id

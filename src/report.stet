@@ -23,13 +23,12 @@ type Hours = Decimal(2)
 data Gap { from: Moment, until: Moment }
 
 data Report {
+  room: rooms.Room,
   from: Moment,
   until: Moment,
   measured_minutes: Int,
   unknown_minutes: Int,
   average_celsius: Degrees?,
-  comfort_low: Celsius,
-  comfort_high: Celsius,
   minutes_too_cold: Int,
   minutes_too_warm: Int,
   hours_outside_comfort: Hours,
@@ -49,13 +48,12 @@ fn show_report(home: Household, edit tx: Tx, room_id: Int, period: Period) -> Re
   comfort = Comfort { low: room.comfort_low, high: room.comfort_high }
   figures = summary.summarize(span, temperatures(home, edit tx, room_id, span), comfort)
   Report {
+    room,
     from: period.from,
     until: period.until,
     measured_minutes: figures.measured,
     unknown_minutes: figures.unknown,
     average_celsius: figures.average,
-    comfort_low: comfort.low,
-    comfort_high: comfort.high,
     minutes_too_cold: figures.too_cold,
     minutes_too_warm: figures.too_warm,
     hours_outside_comfort: Hours(figures.too_cold + figures.too_warm).div(60, :half_even),
