@@ -1,18 +1,19 @@
 // A room's temperature over a period, as stretches of minutes that have the same source and value.
 import json { Json }
 import uuid { Uuid }
-import server/db { Tx }
+import server/db
 import server/http
 import server/verbs { Verbs }
 import ./access { Household }
 import ./dates { Period, start_of }
 import ./evidence
+import ./limits
 import ./rooms
 import ./series { Sample }
 import ./units { Celsius, Minute }
 
 pub fn add_routes(edit router: http.Router<Text>) {
-  router.query("GET /rooms/:room_id/history", show_history)
+  router.with(limits.long_read, group => group.read("GET /rooms/:room_id/history", show_history))
 }
 
 const most_days = 31
@@ -23,10 +24,13 @@ Stretch is Json { writes_null = true }
 
 data History is Json { stretches: List<Stretch> }
 
-fn show_history(home: Household, edit tx: Tx, room_id: Int, period: Period) -> History {
+fn show_history(home: Household, room_id: Int, period: Period) -> History {
   span = period.span(most_days)
-  _ = rooms.find(home, edit tx, room_id)
-  samples = evidence.load(home, edit tx, room_id, span, Clock.now()).samples(span)
+  samples = limits.in_turn(() => db.snapshot(tx => {
+    _ = rooms.find(home, edit tx, room_id)
+    evidence.load(home, edit tx, room_id, span, Clock.now()).samples(span)
+  }))
+
   History { stretches: stretches(span.from, samples) }
 }
 

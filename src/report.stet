@@ -6,12 +6,13 @@ import server/verbs { Verbs }
 import ./access { Household }
 import ./dates { Period, start_of }
 import ./evidence
+import ./limits
 import ./rooms
 import ./summary { Comfort }
 import ./units { Celsius, Degrees, Span }
 
 pub fn add_routes(edit router: http.Router<Text>) {
-  router.query("GET /rooms/:room_id/report", show_report)
+  router.with(limits.long_read, group => group.read("GET /rooms/:room_id/report", show_report))
 }
 
 const most_days = 366
@@ -37,7 +38,11 @@ data Report {
 
 Report is Json { writes_null = true }
 
-fn show_report(home: Household, edit tx: Tx, room_id: Int, period: Period) -> Report {
+fn show_report(home: Household, room_id: Int, period: Period) -> Report {
+  limits.in_turn(() => db.snapshot(tx => report_on(home, edit tx, room_id, period)))
+}
+
+fn report_on(home: Household, edit tx: Tx, room_id: Int, period: Period) -> Report {
   claim if succeeds {
     (result.measured_minutes + result.unknown_minutes) * 60_000_000
       == period.until.micros() - period.from.micros()

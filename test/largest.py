@@ -1,6 +1,7 @@
 #!/usr/bin/env python3
 """Runs the largest requests through the built server: full batches from two devices at once, and
-then the longest history and report, over a year in which every other minute is a gap."""
+then the longest history and report, over a year in which every other minute is a gap.
+The report is also asked for twelve times at once."""
 import json
 import os
 import subprocess
@@ -79,6 +80,10 @@ def run():
     assert report["measured_minutes"] == report["unknown_minutes"] == len(report["gaps"]) == YEAR // 2
     assert report["average_celsius"] == 25
     assert report["hours_outside_comfort"] == YEAR / 4 / 60
+
+    with ThreadPoolExecutor(12) as pool:
+        paths = [f"/rooms/{room}/report?from={at(0)}&until={at(YEAR)}"] * 12
+        assert all(pool.map(lambda path: call(home, path) == report, paths))
 
     history = timed(home, f"/rooms/{room}/history?from={at(0)}&until={at(MONTH)}")
     assert [each["celsius"] for each in history["stretches"]] == [20, None, 30, None] * (MONTH // 4)
