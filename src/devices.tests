@@ -105,3 +105,15 @@ test "a sale that's sent again under its key gets the first reply, even if that 
     expect bo.client.get("/devices").int_at("items.size") == 1
   })
 }
+
+test "a household sells one device at most 100 times" {
+  with_server(() => {
+    homes = [add_household("ann"), add_household("bo")]
+    device = scene.add_device(homes[0], "T-1")
+    for n in 1..=201 {
+      time = "0{n / 60}:{(n % 60).zero_pad(2)}"
+      reply = scene.sell(homes[(n + 1) % 2], device, homes[n % 2], time)
+      expect reply.status() == if n <= 200 { 201 } else { 409 }
+    }
+  })
+}

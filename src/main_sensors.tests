@@ -32,3 +32,17 @@ test "a household chooses only for its own room, among the devices that it had t
     expect scene.designate(ann, anns, device.id, "04:00").text_at("code") == "not_owned_then"
   })
 }
+
+test "a room has at most 10,000 choices of main sensor" {
+  with_server(() => {
+    ann = add_household("ann")
+    room = add_room(ann, "Hall")
+    scene.run_sql("""
+      insert into main_sensor (household_id, room_id, starts_at)
+      select household_id, id, timestamptz '2026-01-01Z' + n * interval '1 minute'
+      from room, generate_series(1, 9999) n
+      """)
+    expect scene.designate(ann, room, none, "01:00").status() == 201
+    expect scene.designate(ann, room, none, "02:00").text_at("code") == "quota_reached"
+  })
+}

@@ -37,3 +37,29 @@ test "a household places only its own device, in its own room, at a time when it
       == "room_id"
   })
 }
+
+test "an ownership has at most 10,000 placements, and one can still be replaced" {
+  with_server(() => {
+    ann = add_household("ann")
+    device = add_device(ann, "T-1")
+    scene.run_sql("""
+      insert into placement (household_id, ownership_id, starts_at)
+      select household_id, id, starts_at - n * interval '1 minute'
+      from ownership, generate_series(1, 9999) n
+      """)
+    expect scene.place(ann, device, none, "01:00").status() == 201
+    expect scene.place(ann, device, none, "02:00").text_at("code") == "quota_reached"
+    expect scene.place(ann, device, add_room(ann, "Hall"), "01:00").status() == 201
+  })
+}
+
+test "the database refuses to put a device in another household's room" {
+  with_server(() => {
+    _ = add_device(add_household("ann"), "T-1")
+    _ = add_room(add_household("bo"), "Hall")
+    expect scene.run_sql("""
+      insert into placement (household_id, ownership_id, room_id, starts_at)
+      select ownership.household_id, ownership.id, room.id, starts_at from ownership, room
+      """) fails error.Error { cause: :foreign_key(_), .. }
+  })
+}

@@ -82,3 +82,11 @@ test "a batch that's sent three times at once is stored once, and outlasts a kil
     expect seen(ann, device) == "1.00 2.00"
   })
 }
+
+test "a batch has at most 1,000 readings" {
+  with_server(() => {
+    device = add_device(add_household("ann"), "T-1")
+    expect scene.upload(device, List.filled(1_000, ("01:00:00", "20"))).int_at("duplicates") == 999
+    expect scene.upload(device, List.filled(1_001, ("01:00:00", "20"))).status() == 400
+  })
+}
