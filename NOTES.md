@@ -4,7 +4,8 @@
 - **Must a buyer accept a device?** Today the seller's word is enough. Household ids are random, so
   a seller only knows one that the buyer gave them.
 - **What if a seller never records a sale, or names the wrong buyer?** SPEC.md only lets support
-  repair dates. Today only the recorded owner can pass a device on, and keeps its readings till then.
+  repair dates. Today only the recorded owner can pass a device on, and until they do, its readings
+  are theirs.
 - **Who holds a device's token?** Today the operator installs it, and it stays with the device
   through a sale, so that late readings still arrive. A household that got hold of it could upload
   false readings for any date, though it couldn't list the real ones.
@@ -17,4 +18,33 @@
    is, and a minute is unknown only if none has one.
 5. Measured and unknown minutes add up exactly to the period that I asked for.
 6. My history is the same whether a device's readings arrive late, twice or out of order.
-7. Only support can move a recorded date, and each repair is kept, with who made it and why.
+7. Only staff can move a recorded date, and each repair is kept, with who made it and why.
+
+## Other rules
+- A reading counts from the start of the minute in which it was taken, for its device's
+  `stale_after_minutes` (1 to 1,440). Of a device's readings in one minute, the last stands for it.
+- Minutes that haven't begun are unknown.
+- Without a main sensor's reading, the one from the latest minute is used. A tie goes to the device
+  that the household has owned longer, and then to the one that was recorded first.
+- Every placement is a move, even into the same room, so the readings before it stop counting.
+- A buyer's device is in no room until they place it.
+- A placement or a choice of main sensor replaces any other for the same minute.
+- A main sensor has to be owned when it's chosen, and is only preferred while it's in the room.
+- A recorded date is from 2000 on, and no later than the end of the current minute.
+- A sale can be backdated to any minute after the seller got the device. A former owner can still
+  read and place the device for the time that it was theirs.
+- A repair can't change the order of a device's owners, or move a placement or a main sensor to a
+  time when the household didn't own the device. Repairing a sale leaves placements' dates alone, and
+  whatever part of one falls outside its ownership doesn't count.
+- Support sees dates and ids, and never a temperature. The operator can make any household's token.
+- Both ends of a comfort range are comfortable. Changing it changes reports on the past too.
+- Averages and hours are rounded to hundredths, with a tie going to the even one. Unknown minutes
+  are in neither.
+- An upload rejects, one by one, a reading from before 2000, over 5 minutes ahead, outside -100 to
+  150 °C, or at odds with the one that's stored for the same moment, which stays. A batch that's
+  malformed or has over 1,000 readings is refused whole.
+- A household can have 500 rooms, 10,000 placements for each time that it owns a device, 10,000
+  choices of main sensor for each room, and 100 sales of one device. Readings have no quota, and are
+  kept for good.
+- Six histories or reports are worked out at a time, and two for one household. One that waits over
+  a minute gets 503.

@@ -2,3 +2,85 @@
 
 An HTTP service on Postgres that attributes late-arriving temperature readings to the right room
 and household, as devices are moved, replaced and resold.
+
+A reading is stored with its device alone. Its household and room are worked out from the dated
+transfers and placements each time that it's read, so a late upload or a repaired date needs no
+rebuilding. NOTES.md has the rules, and the open questions.
+
+## Running it
+Build it with `stet release`. It needs Postgres 14 or later, and creates its own tables.
+
+    export ADMIN_TOKEN=$(openssl rand -hex 16)
+    export DATABASE_URL=postgres://user@localhost/sensors
+    out/main    # on 127.0.0.1:8080, unless HOST or PORT says otherwise
+
+Then, in a shell that has the same `ADMIN_TOKEN`:
+
+```sh
+call() { curl -s "127.0.0.1:8080$2" -H "Authorization: Bearer $1" ${3:+--json "$3"}; }
+field() { sed "s/.*\"$1\":\"*\([^\",]*\).*/\1/"; }
+
+ann=$(call $ADMIN_TOKEN /accounts '{"name":"Ann","role":"household"}' | field id)
+home=$(call $ADMIN_TOKEN /accounts/$ann/token '{}' | field token)
+device=$(call $ADMIN_TOKEN /devices \
+  '{"serial":"T-1","household_id":"'$ann'","starts_at":"2026-01-01T00:00:00Z"}' | field id)
+sensor=$(call $ADMIN_TOKEN /accounts/$device/token '{}' | field token)
+
+room=$(call $home /rooms '{"name":"Nursery"}' | field id)
+call $home /devices/$device/placements '{"room_id":'$room',"starts_at":"2026-01-01T00:00:00Z"}'
+call $sensor /readings '{"readings":[{"taken_at":"2026-01-01T00:00:00Z","celsius":17},
+  {"taken_at":"2026-01-01T00:15:00Z","celsius":20}]}'
+call $home "/rooms/$room/report?from=2026-01-01T00:00:00Z&until=2026-01-01T01:00:00Z"
+```
+
+That hour has 45 measured minutes and 15 unknown, an average of 19.00, and 0.25 hours outside comfort.
+
+## Routes
+Each caller sends a bearer token. The operator's is `ADMIN_TOKEN`, and it works on support's routes too.
+
+| Caller | Route | Takes, or gives |
+|-|-|-|
+| Operator | `POST /accounts` | `name`, and a `role` of `household` or `support` |
+| | `POST /devices` | `serial`, `household_id`, `starts_at`, `stale_after_minutes` (30) |
+| | `POST /accounts/:id/token` | Gives a new token for an account or a device, and ends its last |
+| Device | `POST /readings` | `readings`, each with `taken_at` and `celsius`. Gives `added`, `duplicates` and `rejected` |
+| Household | `GET /household` | Gives its id, which a seller needs |
+| | `GET`, `POST /rooms`, `PATCH /rooms/:id` | `name`, `comfort_low` (18), `comfort_high` (24) |
+| | `GET /devices` | Gives each device that it has owned, and when |
+| | `GET`, `POST /devices/:id/placements` | `room_id` or null, `starts_at` |
+| | `POST /devices/:id/transfers` | The buyer's `household_id`, `starts_at` |
+| | `GET /devices/:id/readings` | Gives those taken while it owned the device |
+| | `GET`, `POST /rooms/:id/main-sensors` | `device_id` or null, `starts_at` |
+| | `GET /rooms/:id/history?from=&until=` | Gives each stretch's temperature and device, for up to 31 days |
+| | `GET /rooms/:id/report?from=&until=` | Gives the average, hours outside comfort and gaps, for up to 366 days |
+| Support | `GET /support/devices/:id/ownerships`, `…/placements`, `GET /support/rooms/:id/main-sensors` | Gives the recorded dates |
+| | `PATCH /support/ownerships/:id`, `/support/placements/:id`, `/support/main-sensors/:id` | `starts_at`, `reason` |
+| | `GET /support/repairs` | Gives the repairs, newest first |
+
+Times are RFC 3339, and all but `taken_at` are whole minutes. A period includes `from` and not
+`until`. Temperatures are in °C, with up to two decimal places. A list gives `items`, and a `next`
+to pass as `?after=` if there are more than `?limit=` (1,000). An error is `{"error": …}`, often
+with a `code` or a `field`. A write other than an upload or a new token can be retried safely under
+an `Idempotency-Key` header, and an upload can simply be sent again.
+
+## What's proved, and what's tested
+**Proved,** of the readings and dates that were loaded for a room:
+- A minute's reading was taken while the household owned the device, isn't stale, and comes from a
+  sensor that has stayed in the room since then and hasn't been sold.
+- The main sensor's reading is used if it has one that counts, and otherwise the newest that does.
+  A minute is unknown only if none counts.
+- A report's measured and unknown minutes add up exactly to the period requested.
+- Given each minute's temperature, the gaps are exactly the unknown minutes, the minutes too cold
+  and too warm are counted exactly, and the average is right to the nearest hundredth.
+- A history's stretches follow one another, and together are as long as its list of minutes.
+
+**Checked by the database** on every write: a device has one owner at a time, is placed only in that
+owner's rooms, and has one placement for any minute. A stored reading is never edited, and the log
+of repairs is never edited or cut.
+
+**Only tested:** loading the right readings and dates, the raw list of a device's readings, turning
+the figures into replies, who may call what, uploads, repairs, and callers acting at once. A slow
+model of the rules is compared with the whole server on generated moves, sales, uploads and repairs.
+test/largest.py runs a year of readings through the built program.
+
+A year's report takes about a second for each sensor that reads once a minute.

@@ -1,5 +1,6 @@
 // A home sensor service on Postgres. database.stet has the tables, and access.stet says who may
-// reach which rows.
+// reach which rows. The rules are in sensor.stet, series.stet and summary.stet, which use no
+// database, and evidence.stet loads their input. Each module in `add_routes` has some routes.
 
 import cores
 import keys
