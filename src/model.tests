@@ -1,7 +1,7 @@
 // Runs generated actions on the server and on a slow model, which is written from the rules in
 // NOTES.md and calls none of the server's code. Times are minutes after midnight.
 import keys
-import server/scenarios
+import server/scenarios { Reply }
 import ./scene { Account, at, with_server }
 
 with scenarios
@@ -20,24 +20,34 @@ type Action =
   | designate(home: Which, room: Which, device: Which?, minute: When)
   | repair_sale(pick: When, minute: When)
   | repair_move(pick: When, minute: When)
+  | repair_choice(pick: When, minute: When)
 
 type Actions = List<Action> where it.size <= 24
 
 // A sale's id on the server is one more than its position.
 data Sale { device: Int, buyer: Int, minute: Int }
 data Move { id: Int, sale: Int, room: Int?, minute: Int }
-data Choice { home: Int, room: Int, device: Int?, minute: Int }
+data Choice { id: Int, home: Int, room: Int, device: Int?, minute: Int }
 data Taken { device: Int, second: Int, celsius: Int }
+data Repair { kind: Text, id: Int, was: Int, minute: Int }
+
+// What a room's history shows for a minute that isn't unknown.
+data Source { celsius: Int, device: Int, is_main: Bool }
 
 data Model {
   sales: List<Sale>,
   moves: List<Move> = [],
   choices: List<Choice> = [],
   readings: List<Taken> = [],
+  repairs: List<Repair> = [],
 }
 
 fn Model.sale_at(self, device: Int, minute: Int) -> Int? {
   @sales.find_last_where(sale => sale.device == device and sale.minute <= minute)
+}
+
+fn Model.owner_at(self, device: Int, minute: Int) -> Int? {
+  @sale_at(device, minute).map(sale => @sales[sale].buyer)
 }
 
 fn Model.move_at(self, device: Int, minute: Int) -> Move? {
@@ -45,10 +55,10 @@ fn Model.move_at(self, device: Int, minute: Int) -> Move? {
   @moves.filter(move => move.sale == sale and move.minute <= minute).max_by(move => move.minute)
 }
 
-fn Model.temperature(self, home: Int, room: Int, minute: Int) -> Int? {
+fn Model.source(self, home: Int, room: Int, minute: Int) -> Source? {
   chosen = @choices.filter(each => (each.home, each.room) == (home, room) and each.minute <= minute)
   main_device = chosen.max_by(each => each.minute)?.device
-  var ranked = List<(Bool, Int, Int, Int, Int, Int)>()
+  var ranked = List<((Bool, Int, Int, Int, Int), Source)>()
   for reading in @readings {
     taken = reading.second / 60
     move = @move_at(reading.device, taken) else continue
@@ -57,10 +67,11 @@ fn Model.temperature(self, home: Int, room: Int, minute: Int) -> Int? {
     if not (taken <= minute < taken + lifetimes[reading.device]) { continue }
     if @move_at(reading.device, minute) != some(move) { continue }
     is_main = main_device == some(reading.device)
-    ranked.push((is_main, taken, -sale.minute, -move.sale, reading.second, reading.celsius))
+    rank = (is_main, taken, -sale.minute, -move.sale, reading.second)
+    ranked.push((rank, Source { celsius: reading.celsius, device: reading.device, is_main }))
   }
 
-  ranked.max().map(best => best.5)
+  ranked.max_by(each => each.0).map(best => best.1)
 }
 
 data World { homes: List<Account>, rooms: List<List<Int>>, devices: List<Account>, staff: Account }
@@ -70,7 +81,8 @@ fn clock(minute: Int) -> Text { "00:{minute.zero_pad(2)}" }
 fn Model.act(edit self, world: World, action: Action) {
   match action {
     :measure(device, minute, is_late) => {
-      (second, celsius) = (if is_late { 59 } else { 0 }, @readings.size + 10)
+      // No two are the same, and from the first few on they're too cold, comfortable and too warm.
+      (second, celsius) = (if is_late { 59 } else { 0 }, 3 + @readings.size * 7 % 37)
       time = "{clock(minute)}:{second.zero_pad(2)}"
       is_new =
         not @readings.any(each => (each.device, each.second) == (device, minute * 60 + second))
@@ -104,8 +116,7 @@ fn Model.act(edit self, world: World, action: Action) {
     :designate(home, room, device, minute) => {
       id = device.map(which => copy world.devices[which].id)
       reply = scene.designate(world.homes[home], world.rooms[home][room], id, clock(minute))
-      if device is some(which)
-          and @sale_at(which, minute).map(sale => @sales[sale].buyer) != some(home) {
+      if device is some(which) and @owner_at(which, minute) != some(home) {
         has_owned = @sales.any(sale => (sale.device, sale.buyer) == (which, home))
         expect reply.status() == if has_owned { 409 } else { 404 }
         return
@@ -113,7 +124,7 @@ fn Model.act(edit self, world: World, action: Action) {
 
       expect reply.status() == 201
       @choices.retain(each => (each.home, each.room, each.minute) != (home, room, minute))
-      @choices.push(Choice { home, room, device, minute })
+      @choices.push(Choice { id: reply.int_at("id"), home, room, device, minute })
     }
     :repair_sale(pick, minute) => {
       index = pick % @sales.size
@@ -122,7 +133,16 @@ fn Model.act(edit self, world: World, action: Action) {
         and @sales[index + 1..].all(sale => sale.device != device or sale.minute > minute)
       reply = scene.repair(world.staff, "ownerships/{index + 1}", clock(minute))
       expect reply.status() == if fits { 200 } else { 409 }
-      if fits { @sales[index].minute = minute }
+      if fits {
+        @repairs.push(Repair {
+          kind: "ownership",
+          id: index + 1,
+          was: @sales[index].minute,
+          minute,
+        })
+
+        @sales[index].minute = minute
+      }
     }
     :repair_move(pick, minute) => {
       index = pick % @moves.size
@@ -133,40 +153,107 @@ fn Model.act(edit self, world: World, action: Action) {
         )
       reply = scene.repair(world.staff, "placements/{move.id}", clock(minute))
       expect reply.status() == if fits { 200 } else { 409 }
-      if fits { @moves[index].minute = minute }
+      if fits {
+        @repairs.push(Repair { kind: "placement", id: move.id, was: move.minute, minute })
+        @moves[index].minute = minute
+      }
+    }
+    :repair_choice(pick, minute) => {
+      index = pick % @choices.size
+      choice = @choices[index]
+      is_taken = @choices.any(other => {
+        other != choice
+          and (other.home, other.room, other.minute) == (choice.home, choice.room, minute)
+      })
+
+      fits = not is_taken
+        and not (choice.device is some(which) and @owner_at(which, minute) != some(choice.home))
+      reply = scene.repair(world.staff, "main-sensors/{choice.id}", clock(minute))
+      expect reply.status() == if fits { 200 } else { 409 }
+      if fits {
+        @repairs.push(Repair { kind: "main_sensor", id: choice.id, was: choice.minute, minute })
+        @choices[index].minute = minute
+      }
     }
   }
 }
 
-fn Model.compare_room(self, world: World, home: Int, room: Int, from: Int) {
-  (owner, room_id) = (world.homes[home], world.rooms[home][room])
-  expected = List.filled_by(minutes - from, i => @temperature(home, room, from + i))
+// Minutes in a row that have the same value.
+data Run<T> { from: Int, until: Int, value: T }
+
+fn runs<T: Equal + Copy>(from: Int, values: [T]) -> List<Run<T>> {
+  var found = List<Run<T>>()
+  for i, value in values {
+    if i == 0 or value != values[i - 1] { found.push(Run { from: from + i, until: 0, value }) }
+    found[found.size - 1].until = from + i + 1
+  }
+
+  found
+}
+
+// Returns the named fields of each item of a list in a reply, with spaces between them.
+fn listed(reply: Reply, list: Str, fields: [Str]) -> List<Text> {
+  List.filled_by(reply.int_at("{list}.size"), i => {
+    fields.map(field => reply.json_at("{list}.{i}.{field}").replace(`"`, "")).join(" ")
+  })
+}
+
+fn is_to_nearest_hundredth(shown: Str, total: Int, count: Int) -> Bool {
+  shown.to_float() is some(number) and (number - F64(total) / F64(count)).abs() < 0.00501
+}
+
+fn Model.sources(self, home: Int, room: Int, from: Int) -> List<Source?> {
+  List.filled_by(minutes - from, i => @source(home, room, from + i))
+}
+
+fn World.get(self, home: Int, room: Int, view: Str, from: Int) -> Reply {
   query = "from={at(clock(from))}&until={at(clock(minutes))}"
+  @homes[home].client.get("/rooms/{@rooms[home][room]}/{view}?{query}")
+}
 
-  history = owner.client.get("/rooms/{room_id}/history?{query}")
-  var shown = List<Int?>()
-  for i in 0..history.int_at("stretches.size") {
-    until = history.text_at("stretches.{i}.until")[14..16].to_int() else panic("it's a minute")
-    shown.grow_to(
-      until - from,
-      history.json_at("stretches.{i}.celsius").trim_suffix(".00").to_int(),
-    )
-  }
-
-  expect shown == expected
-
-  report = owner.client.get("/rooms/{room_id}/report?{query}")
-  known = expected.filter_map(each => each)
-  expect report.int_at("measured_minutes") == known.size
-  expect report.int_at("unknown_minutes") == expected.size - known.size
-  expect report.int_at("minutes_too_cold") == known.count(each => each < 18)
-  expect report.int_at("minutes_too_warm") == known.count(each => each > 24)
-  match report.json_at("average_celsius").to_float() {
-    none => { expect known.is_empty() }
-    some(average) => {
-      expect (average - F64(known.sum()) / F64(known.size)).abs() < 0.00501
+fn Model.compare_history(self, world: World, home: Int, room: Int, from: Int) {
+  expected = runs(from, @sources(home, room, from)).map(run => {
+    shown = match run.value {
+      some(it) => "{it.celsius}.00 {world.devices[it.device].id} {it.is_main}"
+      none => "null null null"
     }
+
+    "{at(clock(run.from))} {at(clock(run.until))} {shown}"
+  })
+
+  history = world.get(home, room, "history", from)
+  expect listed(history, "stretches", ["from", "until", "celsius", "device_id", "is_main"])
+    == expected
+}
+
+fn Model.compare_report(self, world: World, home: Int, room: Int, from: Int) {
+  (report, sources) = (world.get(home, room, "report", from), @sources(home, room, from))
+  known = sources.filter_map(each => each?.celsius)
+  expect report.int_at("measured_minutes") == known.size
+  expect report.int_at("unknown_minutes") == sources.size - known.size
+
+  (cold, warm) = (known.count(each => each < 18), known.count(each => each > 24))
+  expect (report.int_at("minutes_too_cold"), report.int_at("minutes_too_warm")) == (cold, warm)
+  expect is_to_nearest_hundredth(report.json_at("hours_outside_comfort"), cold + warm, 60)
+
+  average = report.json_at("average_celsius")
+  expect if known.is_empty() {
+    average == "null"
+  } else {
+    is_to_nearest_hundredth(average, known.sum(), known.size)
   }
+
+  gaps = runs(from, sources.map(each => each is none)).filter(run => run.value)
+  expect listed(report, "gaps", ["from", "until"])
+    == gaps.map(gap => "{at(clock(gap.from))} {at(clock(gap.until))}")
+}
+
+fn Model.compare_repairs(self, world: World) {
+  log = world.staff.client.get("/support/repairs")
+  expect listed(log, "items", ["kind", "record_id", "old_starts_at", "new_starts_at", "made_by"])
+    == @repairs.reversed().map(each => {
+      "{each.kind} {each.id} {at(clock(each.was))} {at(clock(each.minute))} {world.staff.id}"
+    })
 }
 
 fn Model.compare_readings(self, world: World, home: Int, device: Int) {
@@ -176,21 +263,21 @@ fn Model.compare_readings(self, world: World, home: Int, device: Int) {
     return
   }
 
-  theirs = @readings.filter(each => {
-    each.device == device
-      and @sale_at(device, each.second / 60) is some(sale)
-      and @sales[sale].buyer == home
-  })
-
-  expect List.filled_by(reply.int_at("items.size"), i => reply.json_at("items.{i}.celsius"))
+  theirs = @readings.filter(
+    each => each.device == device and @owner_at(device, each.second / 60) == some(home)
+  )
+  expect listed(reply, "items", ["celsius"])
     == theirs.sorted_by(each => each.second).map(each => "{each.celsius}.00")
 }
 
 // Both devices start in the first household's first room, with readings for the actions to disturb.
-// In the last minute, one device has two readings, and the two devices tie.
+// The first is the main sensor for a while. In the last minute, one device has two readings, and
+// the two devices tie.
 const opening: List<Action> = [
   :place(0, 0, 0),
   :place(1, 0, 0),
+  :designate(0, 0, 0, 3),
+  :designate(0, 0, none, 8),
   :measure(0, 1, false),
   :measure(1, 2, true),
   :measure(0, 5, true),
@@ -215,9 +302,12 @@ test "the server agrees with a plain model" (actions: Actions, from: When) {
     for action in opening + actions { model.act(world, action) }
     for home in 0..2 {
       for which in 0..2 {
-        model.compare_room(world, home, which, from)
+        model.compare_history(world, home, which, from)
+        model.compare_report(world, home, which, from)
         model.compare_readings(world, home, which)
       }
     }
+
+    model.compare_repairs(world)
   })
 }
