@@ -1,7 +1,9 @@
 // Runs generated actions on the server and on a slow model, which is written from the rules in
 // NOTES.md and calls none of the server's code. Times are minutes after midnight.
 import keys
+import time
 import server/scenarios { Reply }
+import ./report { window }
 import ./scene { Account, at, with_server }
 
 with scenarios
@@ -77,6 +79,11 @@ fn Model.source(self, home: Int, room: Int, minute: Int) -> Source? {
 data World { homes: List<Account>, rooms: List<List<Int>>, devices: List<Account>, staff: Account }
 
 fn clock(minute: Int) -> Text { "00:{minute.zero_pad(2)}" }
+
+// A minute that's negative is on an earlier day.
+fn moment(minute: Int) -> Text {
+  time.format((time.parse(at("00:00")) else panic("it's a time")) + 1m * minute)
+}
 
 fn Model.act(edit self, world: World, action: Action) {
   match action {
@@ -202,12 +209,17 @@ fn is_to_nearest_hundredth(shown: Str, total: Int, count: Int) -> Bool {
   shown.to_float() is some(number) and (number - F64(total) / F64(count)).abs() < 0.00501
 }
 
+// Nobody owns a device before midnight.
 fn Model.sources(self, home: Int, room: Int, from: Int) -> List<Source?> {
-  List.filled_by(minutes - from, i => @source(home, room, from + i))
+  List.filled_by(minutes - from, i => if from + i < 0 {
+    none
+  } else {
+    @source(home, room, from + i)
+  })
 }
 
 fn World.get(self, home: Int, room: Int, view: Str, from: Int) -> Reply {
-  query = "from={at(clock(from))}&until={at(clock(minutes))}"
+  query = "from={moment(from)}&until={moment(minutes)}"
   @homes[home].client.get("/rooms/{@rooms[home][room]}/{view}?{query}")
 }
 
@@ -218,7 +230,7 @@ fn Model.compare_history(self, world: World, home: Int, room: Int, from: Int) {
       none => "null null null"
     }
 
-    "{at(clock(run.from))} {at(clock(run.until))} {shown}"
+    "{moment(run.from)} {moment(run.until)} {shown}"
   })
 
   history = world.get(home, room, "history", from)
@@ -245,14 +257,14 @@ fn Model.compare_report(self, world: World, home: Int, room: Int, from: Int) {
 
   gaps = runs(from, sources.map(each => each is none)).filter(run => run.value)
   expect listed(report, "gaps", ["from", "until"])
-    == gaps.map(gap => "{at(clock(gap.from))} {at(clock(gap.until))}")
+    == gaps.map(gap => "{moment(gap.from)} {moment(gap.until)}")
 }
 
 fn Model.compare_repairs(self, world: World) {
   log = world.staff.client.get("/support/repairs")
   expect listed(log, "items", ["kind", "record_id", "old_starts_at", "new_starts_at", "made_by"])
     == @repairs.reversed().map(each => {
-      "{each.kind} {each.id} {at(clock(each.was))} {at(clock(each.minute))} {world.staff.id}"
+      "{each.kind} {each.id} {moment(each.was)} {moment(each.minute)} {world.staff.id}"
     })
 }
 
@@ -287,27 +299,56 @@ const opening: List<Action> = [
   :measure(1, 9, false),
 ]
 
-test "the server agrees with a plain model" (actions: Actions, from: When) {
+// Adds the accounts, rooms and devices, and runs the opening and then the actions.
+fn play(actions: [Action]) -> (World, Model) {
+  homes = ["ann", "bo"].map(name => scene.add_household(name))
+  world = World {
+    homes,
+    rooms: homes.map(home => ["Hall", "Shed"].map(name => scene.add_room(home, name))),
+    devices: List.filled_by(2, i => scene.add_device(homes[0], "T-{i}", lifetimes[i])),
+    staff: scene.add_support("sam"),
+  }
+
+  var model = Model { sales: List.filled_by(2, device => Sale { device, buyer: 0, minute: 0 }) }
+  for action in opening + actions { model.act(world, action) }
+  (world, model)
+}
+
+// A report that starts a week before `join` goes on to its second load of readings at that minute.
+test "the server agrees with a plain model" (actions: Actions, from: When, join: When) {
   set_time_limit(5m)
   with_server(() => {
-    homes = ["ann", "bo"].map(name => scene.add_household(name))
-    world = World {
-      homes,
-      rooms: homes.map(home => ["Hall", "Shed"].map(name => scene.add_room(home, name))),
-      devices: List.filled_by(2, i => scene.add_device(homes[0], "T-{i}", lifetimes[i])),
-      staff: scene.add_support("sam"),
-    }
-
-    var model = Model { sales: List.filled_by(2, device => Sale { device, buyer: 0, minute: 0 }) }
-    for action in opening + actions { model.act(world, action) }
+    (world, model) = play(actions)
     for home in 0..2 {
       for which in 0..2 {
         model.compare_history(world, home, which, from)
         model.compare_report(world, home, which, from)
+        model.compare_report(world, home, which, join - window)
         model.compare_readings(world, home, which)
       }
     }
 
     model.compare_repairs(world)
+  })
+}
+
+test "a report is right wherever its loads join, among a move, a sale and a new main sensor" {
+  set_time_limit(5m)
+  with_server(() => {
+    (world, model) = play([
+      :designate(0, 0, 1, 4),
+      :place(1, 1, 6),
+      :place(1, 0, 9),
+      :sell(0, 7),
+      :place(0, 0, 8),
+      :measure(0, 6, true),
+      :measure(0, 7, false),
+      :measure(1, 4, false),
+    ])
+    for join in 0..minutes {
+      for (home, room) in [(0, 0), (0, 1), (1, 0)] {
+        model.compare_report(world, home, room, join - window)
+      }
+    }
   })
 }

@@ -18,7 +18,7 @@ pub fn add_routes(edit router: http.Router<Text>) {
 const most_days = 366
 
 // Readings are loaded for this many minutes at a time, so that a year's are never all in memory.
-const window = 7 * 24 * 60
+pub const window = 7 * 24 * 60
 
 type Hours = Decimal(2)
 data Gap { from: Moment, until: Moment }
