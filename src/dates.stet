@@ -34,10 +34,12 @@ pub fn start_of(minute: Minute) -> Moment {
 
 pub data Period is http.Query { from: WholeMinute, until: WholeMinute }
 
+pub spec fn Period.is_same_as(self, span: Span) -> Bool {
+  span.from * 60_000_000 == @from.micros() and span.until * 60_000_000 == @until.micros()
+}
+
 pub fn Period.span(self, most_days: Int) -> Span {
-  claim if succeeds {
-    result.from * 60_000_000 == @from.micros() and result.until * 60_000_000 == @until.micros()
-  }
+  claim if succeeds { @is_same_as(result) }
 
   error.check(@from < @until, "from has to be before until.")
   if @until - @from > 24h * most_days {

@@ -25,6 +25,15 @@ Stretch is Json { writes_null = true }
 data History is Json { stretches: List<Stretch> }
 
 fn show_history(home: Household, room_id: Int, period: Period) -> History {
+  // The stretches are those of this room's minutes, over just the period that was asked for.
+  claim if succeeds {
+    any evidence.load(_, _, room, span, _) returned loaded {
+      room == room_id
+        and period.is_same_as(span)
+        and result.stretches == stretches(span.from, loaded.samples(span))
+    }
+  }
+
   span = period.span(most_days)
   samples = limits.in_turn(() => db.snapshot(tx => {
     _ = rooms.find(home, edit tx, room_id)
@@ -34,10 +43,41 @@ fn show_history(home: Household, room_id: Int, period: Period) -> History {
   History { stretches: stretches(span.from, samples) }
 }
 
+spec fn Stretch.covers(self, minute: Int) -> Bool {
+  @from.micros() <= minute * 60_000_000 < @until.micros()
+}
+
+spec fn Stretch.shows(self, sample: Sample?) -> Bool {
+  match sample {
+    some(it) => @celsius == some(it.reading.celsius)
+      and @device_id == some(it.device)
+      and @is_main == some(it.is_main)
+    none => @celsius is none and @device_id is none and @is_main is none
+  }
+}
+
 fn stretches(from: Minute, samples: [Sample?]) -> List<Stretch> {
-  // The stretches follow one another, and together last as long as the period.
+  // The stretches follow one another from the period's start to its end, and none is empty.
+  claim result.is_empty() == samples.is_empty()
+  claim if result.first() is some(first) { first.from.micros() == from * 60_000_000 }
+  claim if result.last() is some(last) { last.until.micros() == (from + samples.size) * 60_000_000 }
   claim every i in 1..result.size { result[i - 1].until == result[i].from }
+  claim every each in result { each.from < each.until }
   claim result.sum(each => each.until.micros() - each.from.micros()) == samples.size * 60_000_000
+
+  // Each minute shows the reading that was chosen for it, or nothing if there was none.
+  claim every i in 0..samples.size {
+    every each in result {
+      if each.covers(from + i) { each.shows(samples[i]) }
+    }
+  }
+
+  // No stretch is split in two.
+  claim every i in 1..result.size {
+    result[i - 1].celsius != result[i].celsius
+      or result[i - 1].device_id != result[i].device_id
+      or result[i - 1].is_main != result[i].is_main
+  }
 
   var found = List<Stretch>()
   for at, sample in samples {
