@@ -48,14 +48,51 @@ fn report_on(home: Household, edit tx: Tx, room_id: Int, period: Period) -> Repo
       == period.until.micros() - period.from.micros()
   }
 
+  // It's the report on this room's temperatures, over just the period that was asked for.
+  claim if succeeds {
+    any temperatures(_, _, id, span) returned minutes {
+      id == room_id and period.is_same_as(span) and any rooms.find(_, _, found_id) returned room {
+        found_id == room_id and result == report_of(room, span, minutes)
+      }
+    }
+  }
+
   span = period.span(most_days)
   room = rooms.find(home, edit tx, room_id)
+  report_of(room, span, temperatures(home, edit tx, room_id, span))
+}
+
+fn report_of(room: rooms.Room, span: Span, minutes: [Celsius?]) -> Report {
+  require minutes.size == span.until - span.from
+  claim result.room == room
+  claim result.from == start_of(span.from) and result.until == start_of(span.until)
+  claim result.measured_minutes == minutes.count(each => each is not none)
+  claim result.unknown_minutes == minutes.count(each => each is none)
+  claim summary.is_average(result.average_celsius, minutes)
+  claim result.minutes_too_cold == minutes.count(each => each is some(it) and it < room.comfort_low)
+  claim result.minutes_too_warm
+    == minutes.count(each => each is some(it) and it > room.comfort_high)
+
+  // The hours are within half a hundredth of those minutes.
+  spec outside = result.minutes_too_cold + result.minutes_too_warm
+  claim -30 <= result.hours_outside_comfort.units * 60 - outside * 100 <= 30
+
+  // A minute is in a gap exactly when it's unknown, and no gap reaches outside the period.
+  claim every i in 0..minutes.size {
+    (minutes[i] is none) == any gap in result.gaps {
+      gap.from.micros() <= (span.from + i) * 60_000_000 < gap.until.micros()
+    }
+  }
+
+  claim every gap in result.gaps { result.from <= gap.from < gap.until <= result.until }
+  claim every i in 1..result.gaps.size { result.gaps[i - 1].until < result.gaps[i].from }
+
   comfort = Comfort { low: room.comfort_low, high: room.comfort_high }
-  figures = summary.summarize(span, temperatures(home, edit tx, room_id, span), comfort)
+  figures = summary.summarize(span, minutes, comfort)
   Report {
     room,
-    from: period.from,
-    until: period.until,
+    from: start_of(span.from),
+    until: start_of(span.until),
     measured_minutes: figures.measured,
     unknown_minutes: figures.unknown,
     average_celsius: figures.average,
@@ -69,6 +106,18 @@ fn report_on(home: Household, edit tx: Tx, room_id: Int, period: Period) -> Repo
 fn temperatures(home: Household, edit tx: Tx, room_id: Int, span: Span) -> List<Celsius?> {
   require span.from <= span.until
   claim if succeeds { result.size == span.until - span.from }
+
+  // Each minute has the temperature that was chosen for it, from a load of this room that covers
+  // it.
+  claim if succeeds {
+    every i in 0..result.size {
+      any evidence.load(_, _, room, part, _) returned loaded {
+        room == room_id
+          and part.from <= span.from + i < part.until
+          and result[i] == loaded.sample_at(span.from + i)?.reading.celsius
+      }
+    }
+  }
 
   now = Clock.now()
   var minutes = List<Celsius?>()

@@ -34,7 +34,7 @@ spec fn Sample.is_as_good_as(self, is_main: Bool, taken: Int) -> Bool {
 }
 
 // Of two sensors that tie, it takes the one that's listed first.
-fn Evidence.sample_at(self, minute: Minute) -> Sample? {
+pub fn Evidence.sample_at(self, minute: Minute) -> Sample? {
   // The reading is a real one, and it counts.
   claim if result is some(sample) {
     sample.is_main == @is_main(sample.device, minute) and any sensor in @sensors {

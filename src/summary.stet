@@ -40,15 +40,19 @@ spec fn total_hundredths(minutes: [Celsius?]) -> Int {
   minutes.sum(each => if each is some(it) { it.units } else { 0 })
 }
 
+// It's within half a hundredth of the exact average, and none only if no minute was measured.
+pub spec fn is_average(shown: Degrees?, minutes: [Celsius?]) -> Bool {
+  count = minutes.count(each => each is not none)
+  match shown {
+    some(mean) =>
+      count > 0 and -count <= 2 * (mean.units * count - total_hundredths(minutes)) <= count
+    none => count == 0
+  }
+}
+
 // Each measured minute weighs the same, however many readings there were.
 fn average(minutes: [Celsius?]) -> Degrees? {
-  spec count = minutes.count(each => each is not none)
-  claim (result is none) == (count == 0)
-
-  // It's within half a hundredth of the exact average.
-  claim if result is some(mean) {
-    -count <= 2 * (mean.units * count - total_hundredths(minutes)) <= count
-  }
+  claim is_average(result, minutes)
 
   var total: Degrees = 0, measured = 0
   for each in minutes {
