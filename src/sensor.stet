@@ -48,3 +48,18 @@ pub fn Sensor.reading_at(self, room: Int, minute: Minute) -> Reading? {
   if minute - reading.taken >= @stale_after { return none }
   reading
 }
+
+// They differ at most in readings that were taken for another owner, that are stale by this minute,
+// or that come after it.
+pub spec fn Sensor.agrees_with(self, other: Sensor, minute: Int) -> Bool {
+  @device == other.device
+    and @owned == other.owned
+    and @stale_after == other.stale_after
+    and @placements == other.placements
+    and every reading: Reading {
+      if @owned.from <= reading.taken < @owned.until
+          and minute - @stale_after < reading.taken <= minute {
+        @readings.has(reading) == other.readings.has(reading)
+      }
+    }
+}

@@ -33,7 +33,13 @@ spec fn Sample.is_as_good_as(self, is_main: Bool, taken: Int) -> Bool {
   if @is_main == is_main { @reading.taken >= taken } else { @is_main }
 }
 
-// Of two sensors that tie, it takes the one that's listed first.
+// What the minute would show if the sensor at this position were chosen.
+spec fn Evidence.offer(self, at: Int, minute: Minute) -> Sample? {
+  sensor = try @sensors.get(at)
+  reading = try sensor.reading_at(@room, minute)
+  Sample { device: sensor.device, reading, is_main: @is_main(sensor.device, minute) }
+}
+
 pub fn Evidence.sample_at(self, minute: Minute) -> Sample? {
   // The reading is a real one, and it counts.
   claim if result is some(sample) {
@@ -50,6 +56,17 @@ pub fn Evidence.sample_at(self, minute: Minute) -> Sample? {
       if sensor.counts(reading, @room, minute) {
         result is some(sample)
           and sample.is_as_good_as(@is_main(sensor.device, minute), reading.taken)
+      }
+    }
+  }
+
+  // Of two sensors that tie, it takes the one that's listed first.
+  claim if result is some(sample) {
+    any i in 0..@sensors.size {
+      @offer(i, minute) == some(sample) and every j in 0..i {
+        if @offer(j, minute) is some(rival) {
+          not rival.is_as_good_as(sample.is_main, sample.reading.taken)
+        }
       }
     }
   }
@@ -84,4 +101,12 @@ pub fn Evidence.samples(self, span: Span) -> List<Sample?> {
   claim every i in 0..result.size { result[i] == @sample_at(span.from + i) }
 
   List.filled_by(span.until - span.from, i => @sample_at(span.from + i))
+}
+
+// The harm: no minute depends on what a device measured for another owner, even if that was loaded.
+// Nor does it depend on stale or later readings, so a long period can be loaded in parts.
+pub proof fn other_readings_change_nothing(a: Evidence, b: Evidence, minute: Minute) {
+  require a.room == b.room, a.designations == b.designations, a.sensors.size == b.sensors.size
+  require every i in 0..a.sensors.size { a.sensors[i].agrees_with(b.sensors[i], minute) }
+  claim a.sample_at(minute) == b.sample_at(minute)
 }
