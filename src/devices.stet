@@ -35,10 +35,20 @@ pub fn Ownership.covers(self, at: Moment) -> Bool {
 
 // Oldest first. A device that the household has never owned gets 404, as if it didn't exist.
 pub fn ownerships_of(home: Household, edit tx: Tx, device_id: Uuid) -> List<Ownership> {
+  claim if succeeds {
+    every each in result {
+      each.household_id == home.id() and each.device_id == device_id
+    }
+  }
+
   found = tx.all<Ownership>(
     "select * from {access.own_ownerships(home)} where device_id = {device_id} order by starts_at"
   )
   if found.is_empty() { fail error.not_found() }
+  if found.any(each => each.household_id != home.id() or each.device_id != device_id) {
+    panic("only the household's own ownerships of this device are selected")
+  }
+
   found
 }
 

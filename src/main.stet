@@ -13,6 +13,7 @@ import ./access { Role }
 import ./accounts
 import ./database
 import ./devices
+import ./evidence
 import ./history
 import ./main_sensors
 import ./placements
@@ -20,6 +21,10 @@ import ./readings
 import ./report
 import ./rooms
 import ./support
+
+// Readings reach a household only through the three handlers whose claims say what they may show.
+claim never uses access.readings_seen_by except [readings.list_readings, evidence.load]
+claim never uses evidence.load except [history.show_history, report.report_on]
 
 fn add_routes(edit router: http.Router<Text>) {
   accounts.add_routes(edit router)

@@ -71,11 +71,34 @@ fn upload(device: Device, edit tx: Tx, batch: Batch) -> Receipt {
 }
 
 fn list_readings(home: Household, edit tx: Tx, device_id: Uuid, paging: Paging) -> Page<Reading> {
+  // Each one was taken by this device while this household owned it.
+  claim if succeeds {
+    any devices.ownerships_of(_, _, _) returned held {
+      every reading in result.items {
+        reading.device_id == device_id and any each in held {
+          each.household_id == home.id()
+            and each.device_id == device_id
+            and each.starts_at <= reading.taken_at
+            and if each.ends_at is some(end) { reading.taken_at < end }
+        }
+      }
+    }
+  }
+
   ownerships = devices.ownerships_of(home, edit tx, device_id)
 
   // These bounds only save scanning past other owners' readings.
   var rows = access.readings_seen_by(home)
     .where("device_id = {device_id} and taken_at >= {ownerships[0].starts_at}")
   if ownerships[ownerships.size - 1].ends_at is some(end) { rows = rows.where("taken_at < {end}") }
-  tx.page<Reading>(rows, "device_id, taken_at", paging.page())
+  page = tx.page<Reading>(rows, "device_id, taken_at", paging.page())
+
+  // A proof can't see what a statement returns, so a slip in the SQL would otherwise be a leak.
+  for reading in page.items {
+    if reading.device_id != device_id or not ownerships.any(each => each.covers(reading.taken_at)) {
+      panic("only readings from the household's own time are selected")
+    }
+  }
+
+  page
 }
