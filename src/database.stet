@@ -121,5 +121,18 @@ pub Migrations is db.Schema {
       "index_main_sensor",
       "create index main_sensor_by_room on main_sensor (room_id, starts_at)",
     ),
+    // Ids from a sequence would tell a household when another adds a room or moves a device. These
+    // have 48 bits, so JavaScript reads them exactly, and `ordinal` keeps a household's rooms in
+    // order.
+    db.step(
+      "random_ids",
+      """
+        create function random_id() returns bigint language sql
+          return ('x' || left(replace(gen_random_uuid()::text, '-', ''), 12))::bit(48)::bigint;
+        alter table room alter id set default random_id(), add ordinal int not null default 0;
+        alter table placement alter id set default random_id();
+        alter table main_sensor alter id set default random_id()
+        """,
+    ),
   ]
 }

@@ -30,8 +30,11 @@ pub fn find(home: Household, edit tx: Tx, room_id: Int) -> Room {
   error.found(tx.find<Room>(access.own_rooms(home), room_id))
 }
 
+data Listed is Row { ordinal: Int, room: Room }
+
 fn list_rooms(home: Household, paging: Paging) -> Page<Room> {
-  db.page<Room>(access.own_rooms(home), "id", paging.page())
+  page = db.page<Listed>(access.own_rooms(home), "ordinal, id", paging.page())
+  Page { items: page.items.map(each => each.room), next: page.next }
 }
 
 data Settings is Json { name: Name, comfort_low: Celsius = 18, comfort_high: Celsius = 24 }
@@ -46,8 +49,8 @@ fn add_room(home: Household, edit tx: Tx, new: Settings) -> Created<Room> {
   used = row.required(tx.one<Int>("select count(*) from {rooms}"))
   limits.check_quota(used, limits.rooms_per_household)
   Created(row.required(tx.execute_one<Room>("""
-    insert into {rooms} (name, comfort_low, comfort_high)
-    values ({new.name}, {new.comfort_low}, {new.comfort_high}) returning *
+    insert into {rooms} (name, comfort_low, comfort_high, ordinal)
+    values ({new.name}, {new.comfort_low}, {new.comfort_high}, {used}) returning *
     """)))
 }
 

@@ -8,13 +8,25 @@ with Keys, keys.KeyChecks = scene.fake_keys()
 test "a room's comfort range is 18 to 24 until it's changed, and can't be upside down" {
   with_server(() => {
     ann = add_household("ann")
-    path = "/rooms/{scene.add_room(ann, "Nursery")}"
+    id = "{scene.add_room(ann, "Nursery")}"
+    path = "/rooms/{id}"
     expect ann.client.get("/rooms").json_at("items")
-      == `[{"id":1,"name":"Nursery","comfort_low":18.00,"comfort_high":24.00}]`
+      == `[{"id":ID,"name":"Nursery","comfort_low":18.00,"comfort_high":24.00}]`.replace("ID", id)
     expect ann.client.patch(path, `{"comfort_high":20.5}`).body
-      == `{"id":1,"name":"Nursery","comfort_low":18.00,"comfort_high":20.50}`
+      == `{"id":ID,"name":"Nursery","comfort_low":18.00,"comfort_high":20.50}`.replace("ID", id)
     expect ann.client.patch(path, `{"comfort_low":21}`).status() == 400
     expect ann.client.post("/rooms", `{"name":"Sauna","comfort_low":80}`).status() == 400
+  })
+}
+
+test "rooms are listed in the order that they were added, across pages" {
+  with_server(() => {
+    ann = add_household("ann")
+    ids = List.filled_by(8, i => scene.add_room(ann, "Room {i}"))
+    first = ann.client.get("/rooms?limit=4")
+    second = ann.client.get("/rooms?after={first.text_at("next")}")
+    expect [first, second].flat_map(page => List.filled_by(4, i => page.int_at("items.{i}.id")))
+      == ids
   })
 }
 
