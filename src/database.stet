@@ -134,5 +134,96 @@ pub Migrations is db.Schema {
         alter table main_sensor alter id set default random_id()
         """,
     ),
+    db.step("index_repair", "create index repair_by_record on repair (kind, record_id, id)"),
+    // A date only changes as its record's latest entry in the log says. An earlier entry won't do,
+    // or a repair that was undone could be made again with no trace.
+    db_rules.on_update(
+      "ownership_start_is_logged",
+      "ownership",
+      """
+        new.starts_at = old.starts_at or exists (
+          select 1 from repair
+          where repair.old_starts_at = old.starts_at and repair.new_starts_at = new.starts_at
+            and repair.id = (
+              select max(entry.id) from repair entry
+              where entry.kind = 'ownership' and entry.record_id = new.id))
+        """,
+    ),
+    db_rules.on_update(
+      "placement_start_is_logged",
+      "placement",
+      """
+        new.starts_at = old.starts_at or exists (
+          select 1 from repair
+          where repair.old_starts_at = old.starts_at and repair.new_starts_at = new.starts_at
+            and repair.id = (
+              select max(entry.id) from repair entry
+              where entry.kind = 'placement' and entry.record_id = new.id))
+        """,
+    ),
+    db_rules.on_update(
+      "main_sensor_start_is_logged",
+      "main_sensor",
+      """
+        new.starts_at = old.starts_at or exists (
+          select 1 from repair
+          where repair.old_starts_at = old.starts_at and repair.new_starts_at = new.starts_at
+            and repair.id = (
+              select max(entry.id) from repair entry
+              where entry.kind = 'main_sensor' and entry.record_id = new.id))
+        """,
+    ),
+    // A sale sets the seller's end. After that, it only moves with a repair of the buyer's start.
+    db_rules.on_update(
+      "ownership_end_is_logged",
+      "ownership",
+      """
+        old.ends_at is null or new.ends_at = old.ends_at or exists (
+          select 1 from ownership bought, repair
+          where bought.device_id = new.device_id and bought.starts_at = new.ends_at
+            and repair.kind = 'ownership' and repair.record_id = bought.id
+            and repair.old_starts_at = old.ends_at and repair.new_starts_at = new.ends_at)
+        """,
+    ),
+    // So an entry can't be written ahead of its change, or in the name of someone who isn't staff.
+    db_rules.on_insert(
+      "repair_was_made",
+      "repair",
+      """
+        new.new_starts_at = case new.kind
+          when 'ownership' then (select starts_at from ownership where id = new.record_id)
+          when 'placement' then (select starts_at from placement where id = new.record_id)
+          when 'main_sensor' then (select starts_at from main_sensor where id = new.record_id)
+        end
+        """,
+    ),
+    db_rules.on_insert(
+      "repair_is_by_staff",
+      "repair",
+      """
+        new.reason <> '' and (new.made_by = 'operator' or exists (
+          select 1 from account
+          where id = nullif(new.made_by, 'operator')::uuid and role = 'support'))
+        """,
+    ),
+    // Nor can a date be changed by putting another record in its place.
+    db_rules.on_delete("ownership_is_kept", "ownership", "false"),
+    db_rules.on_delete("placement_is_kept", "placement", "false"),
+    db_rules.on_delete("main_sensor_is_kept", "main_sensor", "false"),
+    db_rules.on_update(
+      "ownership_is_the_same",
+      "ownership",
+      "(new.id, new.device_id, new.household_id) = (old.id, old.device_id, old.household_id)",
+    ),
+    db_rules.on_update(
+      "placement_is_the_same",
+      "placement",
+      "(new.id, new.ownership_id) = (old.id, old.ownership_id)",
+    ),
+    db_rules.on_update(
+      "main_sensor_is_the_same",
+      "main_sensor",
+      "(new.id, new.room_id) = (old.id, old.room_id)",
+    ),
   ]
 }

@@ -1,0 +1,120 @@
+// Tries the rules about recorded dates with statements that no route sends.
+import keys
+import sql
+import tasks
+import server/scenarios
+import ./scene { Account, repair, run_sql, with_server }
+
+with scenarios
+with Keys, keys.KeyChecks = scene.fake_keys()
+
+// Records a placement and a main sensor at 01:00, and a sale at 05:00. Returns a member of staff,
+// and the paths that repair those three.
+fn record_dates() -> (Account, List<Text>) {
+  (ann, bo) = (scene.add_household("ann"), scene.add_household("bo"))
+  (device, room) = (scene.add_device(ann, "T-1"), scene.add_room(ann, "Hall"))
+  _ = (scene.add_room(ann, "Shed"), scene.sell(ann, device, bo, "05:00"))
+  placement = scene.place(ann, device, room, "01:00").int_at("id")
+  choice = scene.designate(ann, room, device.id, "01:00").int_at("id")
+  (scene.add_support("sam"), ["placements/{placement}", "main-sensors/{choice}", "ownerships/2"])
+}
+
+// Returns the name of the rule that refuses the statement.
+fn refusal(statement: Sql) -> Text {
+  run_sql(statement) catch e { return "{e}".trim_prefix("it broke the rule ") }
+  "none"
+}
+
+// Tries to set each of the three dates to 02:00.
+fn expect_unlogged_changes_are_refused() {
+  expect refusal("""
+    update ownership set
+      starts_at = case when id = 2 then '2027-03-01T02:00Z' else starts_at end,
+      ends_at = case when id = 1 then timestamptz '2027-03-01T02:00Z' end
+    """)
+    .ends_with("_is_logged")
+  expect refusal("update placement set starts_at = '2027-03-01T02:00Z'")
+    == "placement_start_is_logged"
+  expect refusal("update main_sensor set starts_at = '2027-03-01T02:00Z'")
+    == "main_sensor_start_is_logged"
+}
+
+test "a date can't be changed with no entry in the log, even as an earlier repair changed it" {
+  with_server(() => {
+    (sam, records) = record_dates()
+    expect refusal("update ownership set starts_at = '2027-03-01T02:00Z' where id = 1")
+      == "ownership_start_is_logged"
+    expect_unlogged_changes_are_refused()
+
+    for record in records {
+      for time in ["03:00", "02:00", "03:00"] { expect repair(sam, record, time).status() == 200 }
+    }
+
+    expect_unlogged_changes_are_refused()
+  })
+}
+
+test "a sale's date can't be changed by putting in an owner, or by replacing a record" {
+  with_server(() => {
+    _ = record_dates()
+    expect refusal("""
+      with cut as (update ownership set ends_at = '2027-03-01T04:00Z' where id = 1)
+      insert into ownership (device_id, household_id, starts_at, ends_at)
+      select device_id, household_id, '2027-03-01T04:00Z', starts_at from ownership where id = 2
+      """)
+      == "ownership_end_is_logged"
+    expect refusal("delete from placement") == "placement_is_kept"
+    expect refusal("delete from main_sensor") == "main_sensor_is_kept"
+    expect refusal("update placement set id = 1") == "placement_is_the_same"
+    expect refusal("update main_sensor set room_id = (select id from room where name = 'Shed')")
+      == "main_sensor_is_the_same"
+    expect refusal(
+      "update ownership set household_id = (select id from account where name = 'ann')"
+    ) == "ownership_is_the_same"
+
+    _ = scene.add_device(scene.add_household("cy"), "T-2")
+    expect refusal("delete from ownership where id = (select max(id) from ownership)")
+      == "ownership_is_kept"
+  })
+}
+
+test "an entry in the log needs its change, a reason and a member of staff, and is then final" {
+  with_server(() => {
+    (sam, records) = record_dates()
+    expect repair(sam, records[0], "02:00").status() == 200
+    expect refusal("""
+      insert into repair (kind, record_id, old_starts_at, new_starts_at, reason, made_by)
+      select kind, record_id, new_starts_at, '2027-03-01T03:00Z', reason, made_by from repair
+      """)
+      == "repair_was_made"
+    expect refusal("""
+      insert into repair (kind, record_id, old_starts_at, new_starts_at, reason, made_by)
+      select kind, record_id, new_starts_at, new_starts_at, '', made_by from repair
+      """)
+      == "repair_is_by_staff"
+    expect refusal("""
+      insert into repair (kind, record_id, old_starts_at, new_starts_at, reason, made_by)
+      select kind, record_id, new_starts_at, new_starts_at, reason, account.id
+      from repair, account where account.name = 'ann'
+      """)
+      == "repair_is_by_staff"
+    expect refusal("update repair set reason = 'none'") == "repair_is_final"
+    expect refusal("truncate repair") != "none"
+    expect sam.client.get("/support/repairs").int_at("items.size") == 1
+  })
+}
+
+test "repairs of one date at once, by support and the operator, are each logged from the last" {
+  with_server(() => {
+    (sam, records) = record_dates()
+    staff = [copy sam, Account { id: "operator", client: scene.operator() }]
+    times = ["02:00", "03:00", "03:00", "04:00"]
+    for record in records {
+      expect tasks.map_index(4, i => repair(staff[i % 2], record, times[i]).status()) == [200; 4]
+      log = sam.client.get("/support/repairs")
+      for i in 0..3 {
+        expect log.text_at("items.{i}.old_starts_at") == log.text_at("items.{i + 1}.new_starts_at")
+      }
+    }
+  })
+}
