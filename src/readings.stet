@@ -46,18 +46,53 @@ fn judge(sent: Sent, stored: Celsius?, now: Moment) -> Verdict {
 data Rejection { index: Int, reason: Fault }
 data Receipt is Json { added: Int, duplicates: Int, rejected: List<Rejection> }
 
-// A bad reading is rejected by itself, or a device could never get past it to send the rest.
-fn upload(device: Device, edit tx: Tx, batch: Batch) -> Receipt {
-  (rows, now) = (access.uploads_of(device), Clock.now())
-  moments = batch.readings.map(each => each.taken_at).filter(at => at >= dates.earliest)
-  found = tx.all<NewReading>("select * from {rows} where taken_at = any({moments})")
-  var stored = Map.of(found, each => (each.taken_at, each.celsius))
+// It's from 2000 on, at most 5 minutes ahead, and from -100 to 150 °C.
+spec fn Sent.is_plausible(self, now: Moment) -> Bool {
+  946_684_800_000_000 <= @taken_at.micros() <= now.micros() + 300_000_000
+    and -10_000 <= @celsius.units <= 15_000
+}
 
-  var added = List<NewReading>(), duplicates = 0, rejected = List<Rejection>()
-  for index, sent in batch.readings {
-    match judge(sent, stored.get(sent.taken_at), now) {
+// Returns the readings to add to those that are stored. A bad reading is rejected by itself, or a
+// device could never get past it to send the rest.
+fn sift(batch: [Sent], stored: Map<Moment, Celsius>, now: Moment) -> (List<NewReading>, Receipt) {
+  spec new = result.0
+  spec receipt = result.1
+  claim receipt.added == new.size
+  claim receipt.added + receipt.duplicates + receipt.rejected.size == batch.size
+
+  // Only a plausible reading from the batch is added, and never for a moment that has one.
+  claim every reading in new {
+    not stored.has(reading.taken_at) and any sent in batch {
+      sent.is_plausible(now)
+        and sent.taken_at == reading.taken_at
+        and sent.celsius == reading.celsius
+    }
+  }
+
+  claim every i in 0..new.size {
+    every j in 0..i { new[i].taken_at != new[j].taken_at }
+  }
+
+  // The harm: wherever a plausible reading comes in a batch, its moment isn't left without one.
+  claim every sent in batch {
+    if sent.is_plausible(now) {
+      stored.has(sent.taken_at) or any reading in new { reading.taken_at == sent.taken_at }
+    }
+  }
+
+  var known = copy stored, added = List<NewReading>(), duplicates = 0, rejected = List<Rejection>()
+  for index, sent in batch {
+    invariant every at: Moment {
+      known.has(at) == (stored.has(at) or any reading in added { reading.taken_at == at })
+    }
+
+    invariant every each in batch[..index] {
+      if each.is_plausible(now) { known.has(each.taken_at) }
+    }
+
+    match judge(sent, known.get(sent.taken_at), now) {
       :added(reading) => {
-        stored[reading.taken_at] = reading.celsius
+        known[reading.taken_at] = reading.celsius
         added.push(reading)
       }
       :duplicate => duplicates += 1
@@ -65,9 +100,20 @@ fn upload(device: Device, edit tx: Tx, batch: Batch) -> Receipt {
     }
   }
 
-  added.sort_by(each => each.taken_at)  // So two batches that overlap can't deadlock.
-  _ = tx.insert_all(rows, added)
-  Receipt { added: added.size, duplicates, rejected }
+  count = added.size
+  (added, Receipt { added: count, duplicates, rejected })
+}
+
+fn upload(device: Device, edit tx: Tx, batch: Batch) -> Receipt {
+  (rows, now) = (access.uploads_of(device), Clock.now())
+  moments = batch.readings.map(each => each.taken_at).filter(at => at >= dates.earliest)
+  found = tx.all<NewReading>("select * from {rows} where taken_at = any({moments})")
+  stored = Map.of(found, each => (each.taken_at, each.celsius))
+  (added, receipt) = sift(batch.readings, stored, now)
+
+  // They're sorted so that two batches that overlap can't deadlock.
+  _ = tx.insert_all(rows, added.sorted_by(each => each.taken_at))
+  receipt
 }
 
 fn list_readings(home: Household, edit tx: Tx, device_id: Uuid, paging: Paging) -> Page<Reading> {
