@@ -1,6 +1,10 @@
 # Notes
 
 ## Open questions
+- **Which counts, if a device gives two temperatures for one moment?** Today the first to arrive
+  does, and the device is told that the other was rejected. So here the order of arrival shows in a
+  history, and rule 6 says so. Choosing by value, or trusting neither, would end that, but a later
+  upload could then overrule a stored reading.
 - **Must a buyer accept a device?** Today the seller's word is enough. Household ids are random, so
   a seller only knows one that the buyer gave them.
 - **What if a seller never records a sale, or names the wrong buyer?** SPEC.md only lets support
@@ -17,7 +21,8 @@
 4. My main sensor is used whenever it has a reading that counts. Otherwise another one in the room
    is, and a minute is unknown only if none has one.
 5. Measured and unknown minutes add up exactly to the period that I asked for.
-6. My history is the same whether a device's readings arrive late, twice or out of order.
+6. My history is the same whether a device's readings arrive late, twice or out of order, as long as
+   it gives one temperature for each moment. If it gives two, the first to arrive stays.
 7. Only staff can move a recorded date, and each repair is kept, with who made it and why.
 
 ## Other rules
