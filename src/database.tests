@@ -1,8 +1,10 @@
-// Tries the rules about recorded dates with statements that no route sends.
+// Tries the rules about recorded dates with statements that no route sends, and an upgrade.
 import keys
 import sql
 import tasks
 import server/scenarios
+import server/test_db
+import ./main
 import ./scene { Account, repair, run_sql, with_server }
 
 with scenarios
@@ -116,5 +118,22 @@ test "repairs of one date at once, by support and the operator, are each logged 
         expect log.text_at("items.{i}.old_starts_at") == log.text_at("items.{i + 1}.new_starts_at")
       }
     }
+  })
+}
+
+test "rooms from before ids were random keep their ids, and their place in the list" {
+  steps_before = 14  // The next is "random_ids".
+  inserts: List<Sql> = [
+    "insert into account (id, name, role) values ('00000000-0000-4000-8000-000000000001', 'ann', 'household')",
+    """
+      insert into room (household_id, name, comfort_low, comfort_high)
+      select id, 'Old', 18, 24 from account, generate_series(1, 2)
+      """,
+  ]
+  test_db.run(main.main, Migrations.steps[..steps_before], inserts: inserts, () => {
+    ann = scene.signed_in("ann", "00000000-0000-4000-8000-000000000001")
+    added = scene.add_room(ann, "New")
+    listed = ann.client.get("/rooms")
+    expect List.filled_by(3, i => listed.int_at("items.{i}.id")) == [1, 2, added]
   })
 }

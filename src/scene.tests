@@ -26,7 +26,7 @@ pub fn operator() -> TestClient { with_token("operator", admin_token) }
 
 pub data Account { id: Text, client: TestClient }
 
-fn signed_in(name: Str, id: Str) -> Account {
+pub fn signed_in(name: Str, id: Str) -> Account {
   token = operator().post("/accounts/{id}/token", "").text_at("token")
   Account { id, client: with_token(name, token) }
 }
