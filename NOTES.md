@@ -41,6 +41,10 @@
 - A repair can't change the order of a device's owners, or move a placement or a main sensor to a
   time when the household didn't own the device. Repairing a sale leaves placements' dates alone, and
   whatever part of one falls outside its ownership doesn't count.
+- The ids of new rooms, placements and main sensors are random numbers of up to 15 digits, so they
+  say nothing of other households. Ownerships are numbered in order across the service, which
+  settles ties, so their ids show roughly how many sales and devices it has recorded.
+- Rooms are listed in the order that they were added.
 - Support sees dates and ids, and never a temperature. The operator can make any household's token.
 - Both ends of a comfort range are comfortable. Changing it changes reports on the past too.
 - Averages and hours are rounded to hundredths, with a tie going to the even one. Unknown minutes

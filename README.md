@@ -67,20 +67,48 @@ an `Idempotency-Key` header, and an upload can simply be sent again.
 **Proved,** of the readings and dates that were loaded for a room:
 - A minute's reading was taken while the household owned the device, isn't stale, and comes from a
   sensor that has stayed in the room since then and hasn't been sold.
+- No minute depends on a reading that was taken for another owner, even if one was loaded.
 - The main sensor's reading is used if it has one that counts, and otherwise the newest that does.
-  A minute is unknown only if none counts.
-- A report's measured and unknown minutes add up exactly to the period requested.
-- Given each minute's temperature, the gaps are exactly the unknown minutes, the minutes too cold
-  and too warm are counted exactly, and the average is right to the nearest hundredth.
-- A history's stretches follow one another, and together are as long as its list of minutes.
+  A tie goes to the sensor that was loaded first. A minute is unknown only if none counts.
+- A history's stretches run from `from` to `until`, with no hole or overlap. Each minute shows the
+  temperature, device and `is_main` that were chosen for it, and no stretch is split in two.
+- Each minute of a report has the temperature that was chosen for it, from a load of that room that
+  covers it. Measured and unknown minutes add up exactly to the period requested.
+- A report's gaps are exactly the unknown minutes, and the minutes too cold and too warm are counted
+  exactly, by that room's range. The average and the hours are right to the nearest hundredth.
 
-**Checked by the database** on every write: a device has one owner at a time, is placed only in that
-owner's rooms, and has one placement for any minute. A stored reading is never edited, and the log
-of repairs is never edited or cut.
+**Proved,** given the readings that were found stored: an upload picks one reading to add for each
+new moment that has a plausible one, wherever that is in the batch, and picks no others. Its three
+counts add up to the batch.
 
-**Only tested:** loading the right readings and dates, the raw list of a device's readings, turning
-the figures into replies, who may call what, uploads, repairs, and callers acting at once. A slow
-model of the rules is compared with the whole server on generated moves, sales, uploads and repairs.
-test/largest.py runs a year of readings through the built program.
+The proofs cover calls that return. They can't see which rows a SQL statement reads or writes, and
+they stop at the reply's record, before it's turned into JSON.
+
+**Checked on every call:** each item in a device's raw list of readings is tested against the
+ownerships that were loaded, and each of those has to be the caller's. If one fails, the reply is a
+500. It's proved that no list gets past that check. The compiler checks that only this list,
+histories and reports use the query for a household's readings.
+
+**Checked by the database** on every write:
+- A device has one owner at a time, is placed only in the rooms of the household that placed it,
+  and has one placement for any minute of an ownership.
+- A stored reading is never edited.
+- The date of a sale, a placement or a main sensor only changes along with an entry in the log of
+  repairs, which has both dates and a reason, and names a member of support or the operator. None of
+  those records can be deleted, and the log is never edited or cut.
+
+**Only tested:** loading the right readings and dates, which includes taking the last reading in a
+minute, the order of tied sensors, and leaving out minutes that haven't begun. Also that the raw list
+leaves nothing out, which way a half rounds, who may call what, storing uploads, which repairs are
+allowed, that the log names the real caller, and callers acting at once.
+- src/model.tests compares the whole server with a slow model of the rules, on generated moves,
+  sales, main sensors, uploads and repairs. That includes reports that cross from one week's load to
+  the next.
+- src/privacy.tests runs two services that differ only in one owner's readings, rooms, placements
+  and main sensors, and compares the other owner's replies byte for byte. It doesn't compare timing.
+  `stet test` notes that its sweep of the routes leaves out histories and reports, which its
+  generated test covers.
+- src/arrival.tests sends one drawn set of readings in different orders and batches, late and twice.
+- test/largest.py runs a year of readings through the built program.
 
 A year's report takes about a second for each sensor that reads once a minute.
