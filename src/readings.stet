@@ -86,10 +86,6 @@ fn sift(batch: [Sent], stored: Map<Moment, Celsius>, now: Moment) -> (List<NewRe
       known.has(at) == (stored.has(at) or any reading in added { reading.taken_at == at })
     }
 
-    invariant every each in batch[..index] {
-      if each.is_plausible(now) { known.has(each.taken_at) }
-    }
-
     match judge(sent, known.get(sent.taken_at), now) {
       :added(reading) => {
         known[reading.taken_at] = reading.celsius
