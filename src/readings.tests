@@ -90,3 +90,15 @@ test "a batch has at most 1,000 readings" {
     expect scene.upload(device, List.filled(1_001, ("01:00:00", "20"))).status() == 400
   })
 }
+
+test "a buyer who has the device's token can't find the seller's temperature by guessing" {
+  with_server(() => {
+    (ann, bo) = (add_household("ann"), add_household("bo"))
+    device = add_device(ann, "T-1")
+    _ = scene.upload(device, [("01:00:00", "19.37")])
+    _ = scene.sell(ann, device, bo, "04:00")
+    right = scene.upload(device, [("01:00:00", "19.37")])
+    wrong = scene.upload(device, [("01:00:00", "19.38")])
+    expect right.body == wrong.body
+  })
+}
