@@ -26,6 +26,9 @@ import ./support
 claim never uses access.readings_seen_by except [readings.list_readings, evidence.load]
 claim never uses evidence.load except [history.show_history, report.report_on]
 
+// A device's token outlasts a sale, so it may only upload.
+claim never uses access.uploads_of except [readings.upload]
+
 fn add_routes(edit router: http.Router<Text>) {
   accounts.add_routes(edit router)
   rooms.add_routes(edit router)

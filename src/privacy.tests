@@ -125,3 +125,40 @@ test "a seller and a buyer read the same, whatever the other has done" (
   expect alone.any(reply => reply.contains(`"celsius":6.00`) or reply.contains(`"celsius":3.00`))
   expect replies_to(reader, own, others) == alone
 }
+
+// There are few of each, so that an upload often guesses what's stored.
+type Second = Int where 0 <= it < 4
+type Warmth = Int where 19 <= it <= 21
+type Readings = List<(Second, Warmth)> where it.size <= 8
+
+// Runs a new service in which the device stores some readings and is sold. Returns its receipts for
+// the guesses, which it sends one by one and then together.
+fn receipts_for(stored: [(Second, Warmth)], guesses: [(Second, Warmth)]) -> List<Text> {
+  var seen = List<Text>()
+  with_server(() => {
+    (ann, bo) = (scene.add_household("ann"), scene.add_household("bo"))
+    device = scene.add_device(ann, "T-1")
+    _ = send(device, stored)
+    expect sell(ann, device, bo, "02:00").status() == 201
+    for part in guesses.chunks(1) { seen.push(send(device, part)) }
+    seen.push(send(device, guesses))
+  })
+
+  seen
+}
+
+fn send(device: Account, readings: [(Second, Warmth)]) -> Text {
+  written = readings.map(((second, celsius)) => ("01:00:0{second}", "{celsius}"))
+  reply = upload(device, written.map(((time, celsius)) => (time[..], celsius[..])))
+  expect reply.status() == 200
+  reply.body
+}
+
+test "a device's token is sent the same, whatever temperatures are stored" (
+  stored: Readings,
+  guesses: Readings,
+) {
+  set_time_limit(5m)
+  others = stored.map(((second, celsius)) => (second, Warmth(19 + (celsius + 1) % 3)))
+  expect receipts_for(stored, guesses + stored) == receipts_for(others, guesses + stored)
+}

@@ -80,6 +80,12 @@ fn sift(batch: [Sent], stored: Map<Moment, Celsius>, now: Moment) -> (List<NewRe
     }
   }
 
+  // Whoever has the device's token reads the receipt, so what it rejects depends on the batch
+  // alone.
+  claim every i in 0..batch.size {
+    batch[i].is_plausible(now) != any rejection in receipt.rejected { rejection.index == i }
+  }
+
   var known = copy stored, added = List<NewReading>(), duplicates = 0, rejected = List<Rejection>()
   for index, sent in batch {
     invariant every at: Moment {
