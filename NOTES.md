@@ -2,9 +2,9 @@
 
 ## Open questions
 - **Which counts, if a device gives two temperatures for one moment?** Today the first to arrive
-  does, and the device is told that the other was rejected. So here the order of arrival shows in a
-  history, and rule 6 says so. Choosing by value, or trusting neither, would end that, but a later
-  upload could then overrule a stored reading.
+  does, and the other counts as a duplicate. So here the order of arrival shows in a history, and
+  rule 6 says so. Choosing by value, or trusting neither, would end that, but a later upload could
+  then overrule a stored reading.
 - **Must a buyer accept a device?** Today the seller's word is enough. Household ids are random, so
   a seller only knows one that the buyer gave them.
 - **What if a seller never records a sale, or names the wrong buyer?** SPEC.md only lets support
@@ -12,10 +12,13 @@
   are theirs.
 - **Who holds a device's token?** Today the operator installs it, and it stays with the device
   through a sale, so that late readings still arrive. A household that got hold of it could upload
-  false readings for any date, though it couldn't list the real ones.
+  false readings for any date, even in another owner's time, and test whether a moment has a
+  reading. It couldn't learn a temperature. A token for each ownership would end that, but someone
+  would have to install one at each sale.
 
 ## Rules that must always hold
 1. My household sees only readings taken while we owned the device, whenever they were uploaded.
+   A device's token reveals no temperature.
 2. A device has one owner at a time, and is in at most one room, which is that owner's.
 3. A reading stops counting for my room when it goes stale, or its sensor moves or is sold.
 4. My main sensor is used whenever it has a reading that counts. Otherwise another one in the room
@@ -49,9 +52,9 @@
 - Both ends of a comfort range are comfortable. Changing it changes reports on the past too.
 - Averages and hours are rounded to hundredths, with a tie going to the even one. Unknown minutes
   are in neither.
-- An upload rejects, one by one, a reading from before 2000, over 5 minutes ahead, outside -100 to
-  150 °C, or at odds with the one that's stored for the same moment, which stays. A batch that's
-  malformed or has over 1,000 readings is refused whole.
+- An upload rejects, one by one, a reading from before 2000, over 5 minutes ahead, or outside -100
+  to 150 °C. Any other for a moment that has a reading is a duplicate, whatever its temperature. A
+  batch that's malformed or has over 1,000 readings is refused whole.
 - A household can have 500 rooms, 10,000 placements for each time that it owns a device, 10,000
   choices of main sensor for each room, and 100 sales of one device. Readings have no quota, and are
   kept for good.

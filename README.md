@@ -78,8 +78,8 @@ an `Idempotency-Key` header, and an upload can simply be sent again.
   exactly, by that room's range. The average and the hours are right to the nearest hundredth.
 
 **Proved,** given the readings that were found stored: an upload picks one reading to add for each
-new moment that has a plausible one, wherever that is in the batch, and picks no others. Its three
-counts add up to the batch.
+new moment that has a plausible one, wherever that is in the batch, and picks no others. It rejects
+just those that aren't plausible, and its three counts add up to the batch.
 
 The proofs cover calls that return. They can't see which rows a SQL statement reads or writes, and
 they stop at the reply's record, before it's turned into JSON.
@@ -87,7 +87,7 @@ they stop at the reply's record, before it's turned into JSON.
 **Checked on every call:** each item in a device's raw list of readings is tested against the
 ownerships that were loaded, and each of those has to be the caller's. If one fails, the reply is a
 500. It's proved that no list gets past that check. The compiler checks that only this list,
-histories and reports use the query for a household's readings.
+histories and reports use the query for a household's readings, and only an upload uses a device's.
 
 **Checked by the database** on every write:
 - A device has one owner at a time, is placed only in the rooms of the household that placed it,
@@ -107,7 +107,7 @@ allowed, that the log names the real caller, and callers acting at once.
 - src/privacy.tests runs two services that differ only in one owner's readings, rooms, placements
   and main sensors, and compares the other owner's replies byte for byte. It doesn't compare timing.
   `stet test` notes that its sweep of the routes leaves out histories and reports, which its
-  generated test covers.
+  generated test covers. It also compares a device's receipts over different stored temperatures.
 - src/arrival.tests sends one drawn set of readings in different orders and batches, late and twice.
 - test/largest.py runs a year of readings through the built program.
 

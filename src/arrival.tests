@@ -97,7 +97,7 @@ test "readings give the same replies in any order and batches, sent late or twic
   expect replies_after(scattered[..split], scattered[split..]) == replies_after(in_order, [])
 }
 
-test "of two temperatures for one moment, the first to arrive stays and the other is reported" {
+test "of two temperatures for one moment, the first to arrive stays and the other is a duplicate" {
   (first, second) = each(("20", "25"), ("25", "20"))
   is_one_batch = each(false, true)
   with_server(() => {
@@ -107,12 +107,12 @@ test "of two temperatures for one moment, the first to arrive stays and the othe
     both = [("01:00:00", first), ("01:00:00", second)]
     if not is_one_batch { _ = upload(device, both[..1]) }
     receipt = upload(device, if is_one_batch { both[..] } else { both[1..] })
-    expect receipt.text_at("rejected.0.reason") == "differs_from_stored"
+    expect receipt.int_at("duplicates") == 1 and receipt.json_at("rejected") == "[]"
     expect scene.history(ann, room, "01:00", "01:10") == "01:00={first}"
   })
 }
 
-test "of two temperatures for one moment that arrive at once, the one that isn't rejected stays" {
+test "of two temperatures for one moment that arrive at once, the one that's added stays" {
   with_server(() => {
     ann = scene.add_household("ann")
     (room, device) = (scene.add_room(ann, "Hall"), scene.add_device(ann, "T-1"))
@@ -121,7 +121,7 @@ test "of two temperatures for one moment that arrive at once, the one that isn't
     receipts = tasks.map_index(2, i => upload(device, [("01:00:00", rivals[i])]))
     kept = if receipts[0].int_at("added") == 1 { 0 } else { 1 }
     expect receipts[kept].int_at("added") == 1
-    expect receipts[1 - kept].text_at("rejected.0.reason") == "differs_from_stored"
+    expect receipts[1 - kept].body == `{"added":0,"duplicates":1,"rejected":[]}`
     expect scene.history(ann, room, "01:00", "01:10") == "01:00={rivals[kept]}"
   })
 }

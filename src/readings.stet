@@ -29,18 +29,14 @@ data Batch is Json { readings: SentList }
 
 data NewReading is Row { taken_at: Moment, celsius: Celsius }
 
-type Fault = in_future | clock_not_set | impossible_temperature | differs_from_stored
-type Verdict = added(NewReading) | duplicate | rejected(Fault)
+type Fault = in_future | clock_not_set | impossible_temperature
+type Verdict = plausible(NewReading) | rejected(Fault)
 
-// `stored` is the temperature that the device has already given for that moment.
-fn judge(sent: Sent, stored: Celsius?, now: Moment) -> Verdict {
+fn judge(sent: Sent, now: Moment) -> Verdict {
   if sent.taken_at < dates.earliest { return :rejected(:clock_not_set) }
   if sent.taken_at > now + clock_slack { return :rejected(:in_future) }
   celsius = Celsius.of(sent.celsius) else return :rejected(:impossible_temperature)
-  match stored {
-    none => :added(NewReading { taken_at: sent.taken_at, celsius })
-    some(first) => if first == celsius { :duplicate } else { :rejected(:differs_from_stored) }
-  }
+  :plausible(NewReading { taken_at: sent.taken_at, celsius })
 }
 
 data Rejection { index: Int, reason: Fault }
@@ -52,9 +48,10 @@ spec fn Sent.is_plausible(self, now: Moment) -> Bool {
     and -10_000 <= @celsius.units <= 15_000
 }
 
-// Returns the readings to add to those that are stored. A bad reading is rejected by itself, or a
-// device could never get past it to send the rest.
-fn sift(batch: [Sent], stored: Map<Moment, Celsius>, now: Moment) -> (List<NewReading>, Receipt) {
+// Returns the readings to add, given the moments that have one. It isn't given their temperatures,
+// which may be another owner's. A bad reading is rejected by itself, or a device could never get
+// past it to send the rest.
+fn sift(batch: [Sent], stored: Set<Moment>, now: Moment) -> (List<NewReading>, Receipt) {
   spec new = result.0
   spec receipt = result.1
   claim receipt.added == new.size
@@ -92,12 +89,12 @@ fn sift(batch: [Sent], stored: Map<Moment, Celsius>, now: Moment) -> (List<NewRe
       known.has(at) == (stored.has(at) or any reading in added { reading.taken_at == at })
     }
 
-    match judge(sent, known.get(sent.taken_at), now) {
-      :added(reading) => {
-        known[reading.taken_at] = reading.celsius
+    match judge(sent, now) {
+      :plausible(reading) if known.has(reading.taken_at) => duplicates += 1
+      :plausible(reading) => {
+        known.add(reading.taken_at)
         added.push(reading)
       }
-      :duplicate => duplicates += 1
       :rejected(reason) => rejected.push(Rejection { index, reason })
     }
   }
@@ -109,8 +106,7 @@ fn sift(batch: [Sent], stored: Map<Moment, Celsius>, now: Moment) -> (List<NewRe
 fn upload(device: Device, edit tx: Tx, batch: Batch) -> Receipt {
   (rows, now) = (access.uploads_of(device), Clock.now())
   moments = batch.readings.map(each => each.taken_at).filter(at => at >= dates.earliest)
-  found = tx.all<NewReading>("select * from {rows} where taken_at = any({moments})")
-  stored = Map.of(found, each => (each.taken_at, each.celsius))
+  stored = Set.of(tx.all<Moment>("select taken_at from {rows} where taken_at = any({moments})"))
   (added, receipt) = sift(batch.readings, stored, now)
 
   // They're sorted so that two batches that overlap can't deadlock.

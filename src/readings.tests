@@ -43,10 +43,9 @@ test "a bad reading is rejected, and the rest of its batch is kept" {
       ("09:05:00", "22"),
       ("09:05:00", "23"),
     ])
-    expect receipt.int_at("added") == 1 and receipt.int_at("duplicates") == 2
+    expect receipt.int_at("added") == 1 and receipt.int_at("duplicates") == 4
     expect receipt.json_at("rejected")
-      == `[{"index":1,"reason":"differs_from_stored"},{"index":2,"reason":"impossible_temperature"},`
-        + `{"index":3,"reason":"in_future"},{"index":6,"reason":"differs_from_stored"}]`
+      == `[{"index":2,"reason":"impossible_temperature"},{"index":3,"reason":"in_future"}]`
 
     for year in ["0000", "1970"] {
       body = `{"readings":[{"taken_at":"YEAR-01-01T00:00:00Z","celsius":20}]}`.replace("YEAR", year)
