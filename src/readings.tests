@@ -101,3 +101,21 @@ test "a buyer who has the device's token can't find the seller's temperature by 
     expect right.body == wrong.body
   })
 }
+
+test "a reading that's wildly wrong doesn't take the rest of its batch with it" {
+  (time, celsius, reason) = each(
+    ("2027-03-01T02:00:00Z", "3.4e38", "impossible_temperature"),
+    ("2027-03-01T02:00:00Z", "-127.0625", "impossible_temperature"),
+    ("9999-12-31T23:59:59-01:00", "20", "in_future"),
+  )
+  with_server(() => {
+    ann = add_household("ann")
+    device = add_device(ann, "T-1")
+    good = `{"taken_at":"2027-03-01T01:00:00Z","celsius":20}`
+    bad = json.object().put("taken_at", time).raw("celsius", celsius).finish()
+    receipt = device.client.post("/readings", "\{\"readings\":[{good},{bad}]}")
+    expect receipt.status() == 200
+    expect receipt.text_at("rejected.0.reason") == reason
+    expect seen(ann, device) == "20.00"
+  })
+}
