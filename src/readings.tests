@@ -1,6 +1,8 @@
 import keys
 import tasks
+import time
 import server/scenarios { kill, start }
+import server/test_db
 import ./scene { Account, add_device, add_household, with_server }
 
 with scenarios
@@ -117,5 +119,65 @@ test "a reading that's wildly wrong doesn't take the rest of its batch with it" 
     expect receipt.status() == 200
     expect receipt.text_at("rejected.0.reason") == reason
     expect seen(ann, device) == "20.00"
+  })
+}
+
+type AnyYear = Int where 0 <= it <= 9_999
+type Year = first | recent | last | other(AnyYear)
+type Offset = Int where -23 <= it <= 23
+type Hundredths = Int where -10_000 <= it <= 15_000
+type Digits = Int where 0 <= it <= 400
+
+// One that's `just_past` or `far_past` is outside -100 to 150, by less or more for each digit.
+type Number = possible(Hundredths) | just_past(Bool, Digits) | far_past(Bool, Digits)
+
+// It's taken in the first or the last second of a year, in any time zone.
+data Drawn { year: Year, is_at_end: Bool, offset: Offset, number: Number }
+type DrawnBatch = List<Drawn> where it.size <= 12
+
+fn Drawn.time(self) -> Text {
+  year: Int = match @year {
+    :first => 0
+    :recent => 2026
+    :last => 9_999
+    :other(year) => year
+  }
+
+  day = if @is_at_end { "12-31T23:59:59" } else { "01-01T00:00:00" }
+  "{year.zero_pad(4)}-{day}{if @offset < 0 { "-" } else { "+" }}{@offset.abs().zero_pad(2)}:00"
+}
+
+fn Drawn.celsius(self) -> Text {
+  match @number {
+    :possible(hundredths) => "{hundredths}e-2"
+    :just_past(is_cold, zeros) => "{if is_cold { -100 } else { 150 }}.{"0".repeat(zeros)}1"
+    :far_past(is_cold, zeros) => "{if is_cold { -101 } else { 151 }}e{zeros}"
+  }
+}
+
+test "whatever times and numbers a batch has, each good reading is kept and each bad one named" (
+  drawn: DrawnBatch,
+) {
+  set_time_limit(2m)
+  var items = List<Text>(), good = Set<Moment>(), bad = List<Int>()
+  for index, each in drawn {
+    items.push(json.object().put("taken_at", each.time()).raw("celsius", each.celsius()).finish())
+    at = (time.parse("{each.time()[..19]}Z") else panic("it's a time")) - 1h * each.offset
+
+    // That's from 2000 to mid-January of 2027. The scene is in March, and far from any year's end.
+    is_in_time = 946_684_800 <= at.seconds() < 1_800_000_000
+    if is_in_time and each.number is :possible(_) { good.add(at) } else { bad.push(index) }
+  }
+
+  with_server(() => {
+    device = add_device(add_household("ann"), "T-1")
+    receipt = device.client.post("/readings", "\{\"readings\":[{items.join(",")}]}")
+    expect receipt.status() == 200
+    expect List.filled_by(
+      receipt.int_at("rejected.size"),
+      i => receipt.int_at("rejected.{i}.index"),
+    ) == bad
+    expect receipt.int_at("added") == good.size
+    expect test_db.rows("select 1 from reading").size == good.size
   })
 }
