@@ -23,7 +23,25 @@ pub fn add_routes(edit router: http.Router<Text>) {
 // How far ahead a device's clock may run.
 const clock_slack = 5m
 
-data Sent is Json { taken_at: Moment, celsius: Degrees }
+// A sensor's glitch can be any number, so an impossible one that Degrees can't hold is read as
+// none.
+data Reported { degrees: Degrees? }
+
+Reported is StandIn {
+  fn stand_in(self) -> json.RawJson { json.encode_raw(@degrees) }
+
+  rejection = "must be a number, with at most 2 digits after the point"
+
+  fn from_stand_in(take raw: json.RawJson) -> Reported? {
+    if json.try_decode<Degrees>(raw.text()) is some(degrees) { return Reported { degrees } }
+    number = try json.Number.of(raw.text())
+    is_too_cold = (try number.compare(json.Number.from_int(-100))) < 0
+    is_too_warm = (try number.compare(json.Number.from_int(150))) > 0
+    if is_too_cold or is_too_warm { Reported { degrees: none } } else { none }
+  }
+}
+
+data Sent is Json { taken_at: Moment, celsius: Reported }
 type SentList = List<Sent> where it.size <= 1_000
 data Batch is Json { readings: SentList }
 
@@ -35,7 +53,8 @@ type Verdict = plausible(NewReading) | rejected(Fault)
 fn judge(sent: Sent, now: Moment) -> Verdict {
   if sent.taken_at < dates.earliest { return :rejected(:clock_not_set) }
   if sent.taken_at > now + clock_slack { return :rejected(:in_future) }
-  celsius = Celsius.of(sent.celsius) else return :rejected(:impossible_temperature)
+  degrees = sent.celsius.degrees else return :rejected(:impossible_temperature)
+  celsius = Celsius.of(degrees) else return :rejected(:impossible_temperature)
   :plausible(NewReading { taken_at: sent.taken_at, celsius })
 }
 
@@ -45,7 +64,8 @@ data Receipt is Json { added: Int, duplicates: Int, rejected: List<Rejection> }
 // It's from 2000 on, at most 5 minutes ahead, and from -100 to 150 °C.
 spec fn Sent.is_plausible(self, now: Moment) -> Bool {
   946_684_800_000_000 <= @taken_at.micros() <= now.micros() + 300_000_000
-    and -10_000 <= @celsius.units <= 15_000
+    and @celsius.degrees is some(degrees)
+    and -10_000 <= degrees.units <= 15_000
 }
 
 // Returns the readings to add, given the moments that have one. It isn't given their temperatures,
@@ -62,7 +82,7 @@ fn sift(batch: [Sent], stored: Set<Moment>, now: Moment) -> (List<NewReading>, R
     not stored.has(reading.taken_at) and any sent in batch {
       sent.is_plausible(now)
         and sent.taken_at == reading.taken_at
-        and sent.celsius == reading.celsius
+        and sent.celsius.degrees == some(reading.celsius)
     }
   }
 
@@ -105,7 +125,10 @@ fn sift(batch: [Sent], stored: Set<Moment>, now: Moment) -> (List<NewReading>, R
 
 fn upload(device: Device, edit tx: Tx, batch: Batch) -> Receipt {
   (rows, now) = (access.uploads_of(device), Clock.now())
-  moments = batch.readings.map(each => each.taken_at).filter(at => at >= dates.earliest)
+
+  // Only these go to the database, which refuses a whole statement for a date that it can't read.
+  plausible = batch.readings.filter(each => judge(each, now) is :plausible(_))
+  moments = plausible.map(each => each.taken_at)
   stored = Set.of(tx.all<Moment>("select taken_at from {rows} where taken_at = any({moments})"))
   (added, receipt) = sift(batch.readings, stored, now)
 

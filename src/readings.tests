@@ -122,6 +122,16 @@ test "a reading that's wildly wrong doesn't take the rest of its batch with it" 
   })
 }
 
+test "a batch is malformed if a temperature isn't a number, or is possible and has three places" {
+  celsius = each("null", "true", `"warm"`, "21.125", "149.999")
+  with_server(() => {
+    device = add_device(add_household("ann"), "T-1")
+    reply = scene.upload(device, [("01:00:00", "20"), ("02:00:00", celsius)])
+    expect (reply.status(), reply.text_at("field")) == (400, "readings[1].celsius")
+    expect scene.upload(device, [("01:00:00", `"20"`)]).int_at("added") == 1
+  })
+}
+
 type AnyYear = Int where 0 <= it <= 9_999
 type Year = first | recent | last | other(AnyYear)
 type Offset = Int where -23 <= it <= 23
