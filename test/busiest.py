@@ -1,11 +1,11 @@
 #!/usr/bin/env python3
-"""Reads the rooms of households that have recorded all the dates that they may."""
+"""Fills each quota of dates, and then has every route that reads them answer quickly."""
 import os
 import shutil
 import subprocess
 import time
 
-from client import MONTH, YEAR, add_device, add_household, at, call, upload, with_server
+from client import ADMIN, MONTH, YEAR, add_device, add_household, at, call, upload, with_server
 
 # Each read takes about a second at most, unless its work grows faster than what's stored.
 MOST_SECONDS = 10
@@ -23,6 +23,24 @@ def quickly(token, path):
     return reply
 
 
+def read_everything(home, room, device):
+    """Tries short and long periods at each end of the dates, with and without fresh statistics."""
+    paths = ["/rooms", "/devices", f"/rooms/{room}/main-sensors"]
+    paths += [f"/devices/{device}/{name}" for name in ["placements", "readings"]]
+    for view, longest in [("history", MONTH), ("report", YEAR)]:
+        periods = {(0, 1), (0, longest), (YEAR - longest, YEAR), (YEAR - 1, YEAR)}
+        paths += [f"/rooms/{room}/{view}?from={at(a)}&until={at(b)}" for a, b in sorted(periods)]
+    staff_paths = [f"/support/devices/{device}/{name}" for name in ["ownerships", "placements"]]
+    staff_paths.append(f"/support/rooms/{room}/main-sensors")
+
+    for _ in range(2):
+        for path in paths:
+            quickly(home, path)
+        for path in staff_paths:
+            quickly(ADMIN, path)
+        sql("analyze ownership, placement, main_sensor, reading")
+
+
 def traded():
     """A device is sold and bought back 100 times in a month, and is away for a minute each time."""
     (ann, anns), (bo, bos) = add_household("ann"), add_household("bo")
@@ -36,6 +54,9 @@ def traded():
 
     history = quickly(anns, f"/rooms/{room}/history?from={at(0)}&until={at(MONTH)}")
     assert [each["celsius"] for each in history["stretches"]] == [20, None] * 100 + [20]
+    assert len(quickly(bos, f"/devices/{device}/readings")["items"]) == 100
+    read_everything(anns, room, device)
+    read_everything(bos, call(bos, "/rooms", {"name": "Hall"})["id"], device)
 
 
 def moved():
@@ -51,11 +72,31 @@ def moved():
 
     report = quickly(cys, f"/rooms/{room}/report?from={at(0)}&until={at(YEAR)}")
     assert report["measured_minutes"] == 60
+    read_everything(cys, room, devices[0])
+
+
+def chosen():
+    """A room's main sensor changes 10,000 times in a year."""
+    di, dis = add_household("di")
+    room = call(dis, "/rooms", {"name": "Hall"})["id"]
+    main, spare = (add_device(serial, di, dis, room) for serial in ["main", "spare"])
+    upload(main, 20, range(MONTH))
+    upload(spare, 30, range(MONTH))
+    sql(f"""
+        insert into main_sensor (household_id, room_id, device_id, starts_at)
+        select '{di}', {room}, case n % 2 when 0 then uuid '{main}' else '{spare}' end,
+          timestamptz '{at(0)}' + n * interval '50 minutes'
+        from generate_series(0, 9999) n""")
+
+    history = quickly(dis, f"/rooms/{room}/history?from={at(75)}&until={at(275)}")
+    assert [each["celsius"] for each in history["stretches"]] == [30, 20, 30, 20, 30]
+    read_everything(dis, room, main)
 
 
 def run():
     traded()
     moved()
+    chosen()
 
 
 if shutil.which("psql"):
