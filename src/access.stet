@@ -199,13 +199,13 @@ pub fn uploads_of(device: Device) -> sql.Writable<Readings> {
 
 pub data Reading is Json, Row { device_id: Uuid, taken_at: Moment, celsius: Celsius }
 
-// The only way for a household to reach readings.
-pub fn readings_seen_by(home: Household) -> sql.Rows<Reading> {
+// The only way for a household to reach readings. Its times of owning the device are gathered once,
+// and not searched again for each reading.
+pub fn readings_seen_by(home: Household, device_id: Uuid) -> sql.Rows<Reading> {
   Readings.whole().any_owner_read<Reading>("""
-    exists (
-      select 1 from {own_ownerships(home)}
-      where ownership.device_id = reading.device_id and ownership.starts_at <= reading.taken_at
-        and (ownership.ends_at is null or reading.taken_at < ownership.ends_at))
+    reading.device_id = {device_id} and reading.taken_at <@ (
+      select range_agg(tstzrange(ownership.starts_at, ownership.ends_at, '[)'))
+      from {own_ownerships(home)} where ownership.device_id = {device_id})
     """)
 }
 

@@ -66,14 +66,15 @@ fn placements_of(home: Household, edit tx: Tx, visitor: Visitor) -> List<Placeme
 
 data LastInMinute is Row { taken_at: Moment, celsius: Celsius }
 
-// The last reading of each minute, from far enough back to cover the start of the span.
+// The last reading of each minute, from far enough back to cover the start of the span. Those from
+// the household's other times of owning the device are left to their own visitors.
 fn readings_of(home: Household, edit tx: Tx, visitor: Visitor, span: Span) -> List<Reading> {
+  from = max(start_of(span.from - visitor.stale_after_minutes), visitor.starts_at)
+  until = if visitor.ends_at is some(end) { min(start_of(span.until), end) } else { start_of(span.until) }
   rows = tx.all<LastInMinute>("""
     select distinct on (date_bin('1 minute', taken_at, 'epoch')) taken_at, celsius
-    from {access.readings_seen_by(home)}
-    where device_id = {visitor.device_id}
-      and taken_at >= {start_of(span.from - visitor.stale_after_minutes)}
-      and taken_at < {start_of(span.until)}
+    from {access.readings_seen_by(home, visitor.device_id)}
+    where taken_at >= {from} and taken_at < {until}
     order by date_bin('1 minute', taken_at, 'epoch'), taken_at desc
     """)
   rows.map(each => Reading { taken: minute_of(each.taken_at), celsius: each.celsius })

@@ -155,8 +155,7 @@ fn list_readings(home: Household, edit tx: Tx, device_id: Uuid, paging: Paging) 
   ownerships = devices.ownerships_of(home, edit tx, device_id)
 
   // These bounds only save scanning past other owners' readings.
-  var rows = access.readings_seen_by(home)
-    .where("device_id = {device_id} and taken_at >= {ownerships[0].starts_at}")
+  var rows = access.readings_seen_by(home, device_id).where("taken_at >= {ownerships[0].starts_at}")
   if ownerships[ownerships.size - 1].ends_at is some(end) { rows = rows.where("taken_at < {end}") }
   page = tx.page<Reading>(rows, "device_id, taken_at", paging.page())
 
