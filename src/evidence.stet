@@ -27,17 +27,12 @@ pub fn load(home: Household, edit tx: Tx, room_id: Int, span: Span, now: Moment)
       device: visitor.device_id,
       owned: Span { from: minute_of(visitor.starts_at), until },
       stale_after: visitor.stale_after_minutes,
-      placements: placements_of(home, edit tx, visitor),
+      placements: placements_of(home, edit tx, visitor, span),
       readings: readings_of(home, edit tx, visitor, span),
     })
   }
 
-  chosen = tx.all<main_sensors.MainSensor>(
-    "select * from {access.own_main_sensors(home)} where room_id = {room_id} order by starts_at"
-  )
-  designations =
-    chosen.map(each => Designation { from: minute_of(each.starts_at), device: each.device_id })
-  Evidence { room: room_id, sensors, designations }
+  Evidence { room: room_id, sensors, designations: designations_of(home, edit tx, room_id, span) }
 }
 
 // The ownerships whose device was placed in the room for some of the span, oldest first.
@@ -47,21 +42,41 @@ fn visitors(home: Household, edit tx: Tx, room_id: Int, span: Span) -> List<Visi
     select ownership.id, device_id, starts_at, ends_at, stale_after_minutes
     from {access.own_ownerships(home)}
     join {access.devices_ever_owned(home)} on device.id = ownership.device_id
-    where starts_at < {until} and (ends_at is null or ends_at > {from}) and ownership.id in (
-      select put.ownership_id from {placed} put
-      where put.room_id = {room_id} and put.starts_at < {until} and not exists (
-        select 1 from {placed} moved
-        where moved.ownership_id = put.ownership_id
-          and moved.starts_at > put.starts_at and moved.starts_at <= {from}))
+    where starts_at < {until} and (ends_at is null or ends_at > {from}) and (
+      {room_id} = (
+        select put.room_id from {placed} put
+        where put.ownership_id = ownership.id and put.starts_at <= {from}
+        order by put.starts_at desc limit 1)
+      or exists (
+        select 1 from {placed} put
+        where put.ownership_id = ownership.id and put.room_id = {room_id}
+          and put.starts_at > {from} and put.starts_at < {until}))
     order by starts_at, ownership.id
     """)
 }
 
-fn placements_of(home: Household, edit tx: Tx, visitor: Visitor) -> List<Placement> {
+// The one that's in force as the span starts, and those that start in it.
+fn placements_of(home: Household, edit tx: Tx, visitor: Visitor, span: Span) -> List<Placement> {
+  (from, until) = (start_of(span.from), start_of(span.until))
+  placed = access.own_placements(home).where("ownership_id = {visitor.id}")
   rows = tx.all<placements.Placement>("""
-    select * from {access.own_placements(home)} where ownership_id = {visitor.id} order by starts_at
+    select * from {placed} where starts_at < {until} and starts_at >= coalesce(
+      (select max(put.starts_at) from {placed} put where put.starts_at <= {from}), {from})
+    order by starts_at
     """)
   rows.map(each => Placement { from: minute_of(each.starts_at), room: each.room_id })
+}
+
+// The one that's in force as the span starts, and those that start in it.
+fn designations_of(home: Household, edit tx: Tx, room_id: Int, span: Span) -> List<Designation> {
+  (from, until) = (start_of(span.from), start_of(span.until))
+  chosen = access.own_main_sensors(home).where("room_id = {room_id}")
+  rows = tx.all<main_sensors.MainSensor>("""
+    select * from {chosen} where starts_at < {until} and starts_at >= coalesce(
+      (select max(choice.starts_at) from {chosen} choice where choice.starts_at <= {from}), {from})
+    order by starts_at
+    """)
+  rows.map(each => Designation { from: minute_of(each.starts_at), device: each.device_id })
 }
 
 data LastInMinute is Row { taken_at: Moment, celsius: Celsius }
@@ -70,7 +85,12 @@ data LastInMinute is Row { taken_at: Moment, celsius: Celsius }
 // the household's other times of owning the device are left to their own visitors.
 fn readings_of(home: Household, edit tx: Tx, visitor: Visitor, span: Span) -> List<Reading> {
   from = max(start_of(span.from - visitor.stale_after_minutes), visitor.starts_at)
-  until = if visitor.ends_at is some(end) { min(start_of(span.until), end) } else { start_of(span.until) }
+  until = if visitor.ends_at is some(end) {
+    min(start_of(span.until), end)
+  } else {
+    start_of(span.until)
+  }
+
   rows = tx.all<LastInMinute>("""
     select distinct on (date_bin('1 minute', taken_at, 'epoch')) taken_at, celsius
     from {access.readings_seen_by(home, visitor.device_id)}

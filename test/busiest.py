@@ -94,8 +94,9 @@ def chosen():
 
 
 def run():
-    traded()
+    # This is first, or Postgres would keep plans for a tiny table after its rows were put in at once.
     moved()
+    traded()
     chosen()
 
 
