@@ -40,6 +40,7 @@ pub spec fn Period.is_same_as(self, span: Span) -> Bool {
 
 pub fn Period.span(self, most_days: Int) -> Span {
   claim if succeeds { @is_same_as(result) }
+  claim succeeds == (0 < @until.micros() - @from.micros() <= most_days * 86_400_000_000)
 
   error.check(@from < @until, "from has to be before until.")
   if @until - @from > 24h * most_days {

@@ -124,6 +124,11 @@ fn sift(batch: [Sent], stored: Set<Moment>, now: Moment) -> (List<NewReading>, R
 }
 
 fn upload(device: Device, edit tx: Tx, batch: Batch) -> Receipt {
+  // The receipt is that of the whole batch, unchanged.
+  claim if succeeds {
+    any sift(sent, _, _) returned sifted { sent == batch.readings and result == sifted.1 }
+  }
+
   (rows, now) = (access.uploads_of(device), Clock.now())
 
   // Only these go to the database, which refuses a whole statement for a date that it can't read.

@@ -39,6 +39,13 @@ data Report {
 Report is Json { writes_null = true }
 
 fn show_report(home: Household, room_id: Int, period: Period) -> Report {
+  // The reply is the report on this room and this period, unchanged.
+  claim if succeeds {
+    any report_on(_, _, id, asked) returned made {
+      id == room_id and asked == period and result == made
+    }
+  }
+
   limits.in_turn(() => db.snapshot(tx => report_on(home, edit tx, room_id, period)))
 }
 
