@@ -106,8 +106,7 @@ allowed, that the log names the real caller, and callers acting at once.
   the next.
 - src/privacy.tests runs two services that differ only in one owner's readings, rooms, placements
   and main sensors, and compares the other owner's replies byte for byte. It doesn't compare timing.
-  `stet test` notes that its sweep of the routes leaves out histories and reports, which its
-  generated test covers. It also compares a device's receipts over different stored temperatures.
+  It also compares a device's receipts over different stored temperatures.
 - src/arrival.tests sends one drawn set of readings in different orders and batches, late and twice.
 - test/largest.py runs a year of readings through the built program.
 

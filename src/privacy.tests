@@ -10,7 +10,7 @@ with Keys, keys.KeyChecks = scene.fake_keys()
 
 // This finds each route by itself, so it also covers writes, and routes that are added later. It
 // tries each word of the scene in each input, which takes many minutes once the scene asks for a
-// history or a report. So those two are left to the next test.
+// history or a report. So those two are only called as they're given to `also_get`.
 test "no route tells a buyer of the seller's readings, rooms, placements or main sensors" {
   set_time_limit(5m)
   two_worlds.run(with_server, worlds => {
@@ -27,6 +27,8 @@ test "no route tells a buyer of the seller's readings, rooms, placements or main
     room = scene.add_room(bo, "Hall")
     expect place(bo, device, room, "02:00").status() == 201
     expect designate(bo, room, device.id, "02:00").status() == 201
+    period = "from={at("01:00")}&until={at("03:00")}"
+    worlds.also_get(["/rooms/{room}/history?{period}", "/rooms/{room}/report?{period}"])
   })
 }
 
