@@ -1,6 +1,18 @@
 # Notes
 
 ## Open questions
+- **Whose is a reading from a fast clock, just before a sale?** Today the device's `taken_at`
+  decides, and may be 5 minutes ahead. So a reading that arrives at 09:00, dated 09:04, goes to
+  whoever buys the device at 09:01. Storing when each arrived would catch that, but not a late
+  upload, and a history would then depend on when readings arrive, against rule 6.
+- **Should a null or a 21.0625 fail its whole batch?** Today a temperature that isn't a number, or
+  is possible but has over two places, makes the batch malformed, so a device has to drop or round
+  it. The service could round it, or reject just that reading.
+- **May a household override a repair?** Today it can record a new placement or main sensor at the
+  date that support moved one from. That has the effect of moving it back, and isn't in the log.
+- **May households tell anything of each other's activity?** Today ownership ids are in sequence,
+  so they show roughly how many sales and devices the service has recorded. And one that buys a
+  device back waits about 0.2 s longer for its list of readings for each million taken in between.
 - **Which counts, if a device gives two temperatures for one moment?** Today the first to arrive
   does, and the other counts as a duplicate. So here the order of arrival shows in a history, and
   rule 6 says so. Choosing by value, or trusting neither, would end that, but a later upload could
@@ -46,7 +58,7 @@
   whatever part of one falls outside its ownership doesn't count.
 - The ids of new rooms, placements and main sensors are random numbers of up to 15 digits, so they
   say nothing of other households. Ownerships are numbered in order across the service, which
-  settles ties, so their ids show roughly how many sales and devices it has recorded.
+  settles ties.
 - Rooms are listed in the order that they were added.
 - Support sees dates and ids, and never a temperature. The operator can make any household's token.
 - Both ends of a comfort range are comfortable. Changing it changes reports on the past too.

@@ -77,12 +77,13 @@ an `Idempotency-Key` header, and an upload can simply be sent again.
 - A report's gaps are exactly the unknown minutes, and the minutes too cold and too warm are counted
   exactly, by that room's range. The average and the hours are right to the nearest hundredth.
 
-**Proved,** given the readings that were found stored: an upload picks one reading to add for each
+**Proved,** given the moments that were found stored: an upload picks one reading to add for each
 new moment that has a plausible one, wherever that is in the batch, and picks no others. It rejects
 just those that aren't plausible, and its three counts add up to the batch.
 
 The proofs cover calls that return. They can't see which rows a SQL statement reads or writes, and
-they stop at the reply's record, before it's turned into JSON.
+they stop at the reply's record, before it's turned into JSON. When a reading was taken is always
+what its device said.
 
 **Checked on every call:** each item in a device's raw list of readings is tested against the
 ownerships that were loaded, and each of those has to be the caller's. If one fails, the reply is a
@@ -92,15 +93,15 @@ histories and reports use the query for a household's readings, and only an uplo
 **Checked by the database** on every write:
 - A device has one owner at a time, is placed only in the rooms of the household that placed it,
   and has one placement for any minute of an ownership.
-- A stored reading is never edited.
+- A stored reading is never edited. No route deletes one, but the database would allow it.
 - The date of a sale, a placement or a main sensor only changes along with an entry in the log of
   repairs, which has both dates and a reason, and names a member of support or the operator. None of
   those records can be deleted, and the log is never edited or cut.
 
 **Only tested:** loading the right readings and dates, which includes taking the last reading in a
-minute, the order of tied sensors, and leaving out minutes that haven't begun. Also that the raw list
-leaves nothing out, which way a half rounds, who may call what, storing uploads, which repairs are
-allowed, that the log names the real caller, and callers acting at once.
+minute, the order of tied sensors, and leaving out minutes that haven't begun. Also that the raw
+list leaves nothing out, which way a half rounds, who may call what, reading and storing uploads,
+which repairs are allowed, that the log names the real caller, and callers acting at once.
 - src/model.tests compares the whole server with a slow model of the rules, on generated moves,
   sales, main sensors, uploads and repairs. That includes reports that cross from one week's load to
   the next.
@@ -109,5 +110,6 @@ allowed, that the log names the real caller, and callers acting at once.
   It also compares a device's receipts over different stored temperatures.
 - src/arrival.tests sends one drawn set of readings in different orders and batches, late and twice.
 - test/largest.py runs a year of readings through the built program.
+- test/busiest.py fills the quotas of sales, placements and main sensors, and times each read.
 
 A year's report takes about a second for each sensor that reads once a minute.
