@@ -1,32 +1,7 @@
 # Notes
 
 ## Open questions
-- **Whose is a reading from a fast clock, just before a sale?** Today the device's `taken_at`
-  decides, and may be 5 minutes ahead. So a reading that arrives at 09:00, dated 09:04, goes to
-  whoever buys the device at 09:01. Storing when each arrived would catch that, but not a late
-  upload, and a history would then depend on when readings arrive, against rule 6.
-- **Should a null or a 21.0625 fail its whole batch?** Today a temperature that isn't a number, or
-  is possible but has over two places, makes the batch malformed, so a device has to drop or round
-  it. The service could round it, or reject just that reading.
-- **May a household override a repair?** Today it can record a new placement or main sensor at the
-  date that support moved one from. That has the effect of moving it back, and isn't in the log.
-- **May households tell anything of each other's activity?** Today ownership ids are in sequence,
-  so they show roughly how many sales and devices the service has recorded. And one that buys a
-  device back waits about 0.2 s longer for its list of readings for each million taken in between.
-- **Which counts, if a device gives two temperatures for one moment?** Today the first to arrive
-  does, and the other counts as a duplicate. So here the order of arrival shows in a history, and
-  rule 6 says so. Choosing by value, or trusting neither, would end that, but a later upload could
-  then overrule a stored reading.
-- **Must a buyer accept a device?** Today the seller's word is enough. Household ids are random, so
-  a seller only knows one that the buyer gave them.
-- **What if a seller never records a sale, or names the wrong buyer?** SPEC.md only lets support
-  repair dates. Today only the recorded owner can pass a device on, and until they do, its readings
-  are theirs.
-- **Who holds a device's token?** Today the operator installs it, and it stays with the device
-  through a sale, so that late readings still arrive. A household that got hold of it could upload
-  false readings for any date, even in another owner's time, and test whether a moment has a
-  reading. It couldn't learn a temperature. A token for each ownership would end that, but someone
-  would have to install one at each sale.
+None.
 
 ## Rules that must always hold
 1. My household sees only readings taken while we owned the device, whenever they were uploaded.
@@ -41,6 +16,13 @@
 7. Only staff can move a recorded date, and each repair is kept, with who made it and why.
 
 ## Other rules
+- The device's `taken_at` decides whose a reading is, and when it arrived doesn't.
+- Of two temperatures for one moment, the first to arrive stays.
+- A repair doesn't narrow the dates at which a household may record its own placements and main
+  sensors.
+- A buyer doesn't have to accept a device. Only the recorded owner can pass one on.
+- The operator holds and installs a device's token, and it outlasts a sale. If it leaks, the
+  operator replaces it.
 - A reading counts from the start of the minute in which it was taken, for its device's
   `stale_after_minutes` (1 to 1,440). Of a device's readings in one minute, the last stands for it.
 - Minutes that haven't begun are unknown.
@@ -58,7 +40,7 @@
   whatever part of one falls outside its ownership doesn't count.
 - The ids of new rooms, placements and main sensors are random numbers of up to 15 digits, so they
   say nothing of other households. Ownerships are numbered in order across the service, which
-  settles ties.
+  settles ties. The time that a reply takes isn't hidden.
 - Rooms are listed in the order that they were added.
 - Support sees dates and ids, and never a temperature. The operator can make any household's token.
 - Both ends of a comfort range are comfortable. Changing it changes reports on the past too.

@@ -5,7 +5,7 @@ and household, as devices are moved, replaced and resold.
 
 A reading is stored with its device alone. Its household and room are worked out from the dated
 transfers and placements each time that it's read, so a late upload or a repaired date needs no
-rebuilding. NOTES.md has the rules, and the open questions.
+rebuilding. NOTES.md has the rules.
 
 ## Running it
 Build it with `stet release`. It needs Postgres 14 or later, and creates its own tables.
@@ -62,6 +62,25 @@ Times are RFC 3339, and all but `taken_at` are whole minutes. A period includes 
 to pass as `?after=` if there are more than `?limit=` (1,000). An error is `{"error": …}`, often
 with a `code` or a `field`. A write other than an upload or a new token can be retried safely under
 an `Idempotency-Key` header, and an upload can simply be sent again.
+
+## Limits to know about
+- **A wrong clock can put a reading on the wrong side of a sale,** since the device's `taken_at`
+  decides whose it is. A fast one can show the buyer the seller's last readings, and a slow one can
+  show the seller the buyer's first. So check a device's clock before it changes hands.
+- **A stored temperature can't be corrected.** Of two for one moment, the first to arrive stays. The
+  other counts as a duplicate, and the device isn't told that they differ.
+- **A household can undo the effect of a repair** to a placement or a main sensor, by recording a
+  new one at the old date. That isn't in the log of repairs.
+- **A sale needs only the seller's word.** Anyone who has a household's id can give it a device. If
+  a sale isn't recorded, or names the wrong buyer, the readings go to the recorded owner, and only
+  they can pass the device on. Support can move a sale's date, but can't change its buyer.
+- **A device's token outlasts a sale,** so the operator holds and installs it, and households
+  shouldn't have it. Whoever has it can add false readings, even in another owner's time, and test
+  whether a moment has a reading, but can't learn a temperature. If it leaks, the operator replaces
+  it with `POST /accounts/:id/token`. Readings that were already added stay.
+- **Households can tell a little of each other's activity.** Ownership ids run in sequence, so they
+  show roughly how many devices and sales there have been. The time that a reply takes isn't hidden
+  either: one that buys a device back waits longer for its readings if many were taken in between.
 
 ## What's proved, and what's tested
 **Proved,** of the readings and dates that were loaded for a room:
