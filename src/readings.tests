@@ -1,7 +1,7 @@
 import keys
 import tasks
 import time
-import server/scenarios { kill, start }
+import server/scenarios { Reply, kill, start }
 import server/test_db
 import ./scene { Account, add_device, add_household, with_server }
 
@@ -11,6 +11,12 @@ with Keys, keys.KeyChecks = scene.fake_keys()
 fn seen(home: Account, device: Account) -> Text {
   listed = home.client.get("/devices/{device.id}/readings")
   List.filled_by(listed.int_at("items.size"), i => listed.json_at("items.{i}.celsius")).join(" ")
+}
+
+fn rejections(receipt: Reply) -> List<Text> {
+  List.filled_by(receipt.int_at("rejected.size"), i => {
+    "{receipt.int_at("rejected.{i}.index")} {receipt.text_at("rejected.{i}.reason")}"
+  })
 }
 
 test "readings that are uploaded after a sale go to whoever owned the device when they were taken" {
@@ -129,6 +135,72 @@ test "a batch is malformed if a temperature isn't a number, or is possible and h
     reply = scene.upload(device, [("01:00:00", "20"), ("02:00:00", celsius)])
     expect (reply.status(), reply.text_at("field")) == (400, "readings[1].celsius")
     expect scene.upload(device, [("01:00:00", `"20"`)]).int_at("added") == 1
+  })
+}
+
+// Ann has had the device in her nursery since midnight.
+fn with_nursery(check: fn(Account, Int, Account)) {
+  with_server(() => {
+    ann = add_household("ann")
+    (room, device) = (scene.add_room(ann, "Nursery"), add_device(ann, "T-1"))
+    expect scene.place(ann, device, room, "00:00").status() == 201
+    check(ann, room, device)
+  })
+}
+
+// The readings are a minute apart, from midnight.
+fn upload_in_turn(device: Account, temperatures: [Str]) -> Reply {
+  times = List.filled_by(temperatures.size, minute => "00:{minute.zero_pad(2)}:00")
+  scene.upload(device, List.filled_by(times.size, i => (times[i][..], temperatures[i])))
+}
+
+fn first_hour(home: Account, room: Int) -> Reply {
+  home.client.get("/rooms/{room}/report?from={scene.at("00:00")}&until={scene.at("01:00")}")
+}
+
+test "a temperature with more than two places is stored, with the rest of its batch" {
+  with_nursery((ann, _, device) => {
+    batch = ["20", "21.0625", "21.299999237060547"]
+    expect upload_in_turn(device, batch).body == `{"added":3,"duplicates":0,"rejected":[]}`
+    expect seen(ann, device) == "20.00 21.06 21.30"
+    expect upload_in_turn(device, batch).body == `{"added":0,"duplicates":3,"rejected":[]}`
+  })
+}
+
+test "a temperature is rounded from its digits, with a tie going to the even hundredth" {
+  with_nursery((ann, _, device) => {
+    receipt = upload_in_turn(device, [
+      "21.125",
+      "21.135",
+      "2.675",
+      "21.12500000000000000001",
+      "-5.555",
+      "-0.004",
+      "1e-999999999",
+      `"21.0625"`,
+    ])
+    expect receipt.body == `{"added":8,"duplicates":0,"rejected":[]}`
+    expect seen(ann, device) == "21.12 21.14 2.68 21.13 -5.56 0.00 0.00 21.06"
+  })
+}
+
+test "the range is judged on the number as it was sent" {
+  with_nursery((ann, _, device) => {
+    receipt = upload_in_turn(device, ["149.996", "150.004", "-99.996", "-100.001", `"999.123"`])
+    expect receipt.int_at("added") == 2
+    expect rejections(receipt) == [1, 3, 4].map(index => "{index} impossible_temperature")
+    expect seen(ann, device) == "150.00 -100.00"
+  })
+}
+
+test "a history and a report use the rounded temperature" {
+  with_nursery((ann, room, device) => {
+    expect scene.upload(device, [("00:00:00", "17.996"), ("00:30:00", "17.994")]).status() == 200
+    expect scene.history(ann, room, "00:00", "01:00") == "00:00=18 00:30=17.99"
+    report = first_hour(ann, room)
+    expect (report.int_at("measured_minutes"), report.int_at("minutes_too_cold")) == (60, 30)
+    expect report.json_at("hours_outside_comfort") == "0.50"
+    expect report.json_at("average_celsius") == "18.00"
   })
 }
 
