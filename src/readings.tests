@@ -263,3 +263,81 @@ test "whatever times and numbers a batch has, each good reading is kept and each
     expect test_db.rows("select 1 from reading").size == good.size
   })
 }
+
+type Whole = Int where 0 <= it <= 16_000
+type Digit = Int where 0 <= it <= 9
+type Tail = List<Digit> where it.size <= 30
+
+// What follows the hundredths, as a share of one. It's never zero.
+type Share = tiny | under_half | just_under_half | half | just_over_half | over_half | nearly_all
+type Notation = plain | no_point | below_one
+
+// It's further from zero than `hundredths`, and nearer than the next. It's made from its answer, so
+// nothing here reads a number.
+data Fine {
+  is_negative: Bool,
+  hundredths: Whole,
+  share: Share,
+  run: Digits,
+  tail: Tail,
+  notation: Notation,
+  is_quoted: Bool,
+}
+
+type FineBatch = List<Fine> where it.size <= 40
+
+fn Fine.text(self) -> Text {
+  (zeros, nines) = ("0".repeat(@run), "9".repeat(@run))
+  tail = @tail.map(digit => "{digit}").join("") + "1"
+  rest = match @share {
+    :tiny => "0{zeros}{tail}"
+    :under_half => "{1 + @run % 4}{tail}"
+    :just_under_half => "4{nines}{tail}"
+    :half => "5{zeros}"
+    :just_over_half => "5{zeros}{tail}"
+    :over_half => "{6 + @run % 4}{zeros}"
+    :nearly_all => "9{nines}{tail}"
+  }
+
+  digits = "{@hundredths.zero_pad(5)}{rest}"
+  size = match @notation {
+    :plain => "{@hundredths / 100}.{digits[3..]}"
+    :no_point => "{digits[digits.skip(0, "0")..]}e-{2 + rest.size}"
+    :below_one => "0.{zeros}{digits}E+{(3 + @run).zero_pad(@tail.size)}"
+  }
+
+  number = if @is_negative { "-{size}" } else { size }
+  if @is_quoted { json.quote(number) } else { number }
+}
+
+// Returns none if it's outside -100 to 150.
+fn Fine.nearest(self) -> Degrees? {
+  if @hundredths >= if @is_negative { 10_000 } else { 15_000 } { return none }
+  step = match @share {
+    :tiny | :under_half | :just_under_half => 0
+    :half => @hundredths % 2
+    :just_over_half | :over_half | :nearly_all => 1
+  }
+
+  Degrees.units((@hundredths + step) * if @is_negative { -1 } else { 1 })
+}
+
+test "however a number is written, its nearest hundredth is stored or it's rejected by itself" (
+  drawn: FineBatch,
+) {
+  set_time_limit(2m)
+  with_nursery((ann, _, device) => {
+    texts = drawn.map(each => each.text())
+    receipt = upload_in_turn(device, texts.map(text => text[..]))
+    expect receipt.status() == 200
+    expect seen(ann, device)
+      == drawn.filter_map(each => each.nearest()).map(each => each.text()).join(" ")
+
+    var impossible = List<Text>()
+    for index, each in drawn {
+      if each.nearest() is none { impossible.push("{index} impossible_temperature") }
+    }
+
+    expect rejections(receipt) == impossible
+  })
+}
