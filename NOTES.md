@@ -14,6 +14,7 @@ None.
 6. My history is the same whether a device's readings arrive late, twice or out of order, as long as
    it gives one temperature for each moment. If it gives two, the first to arrive stays.
 7. Only staff can move a recorded date, and each repair is kept, with who made it and why.
+8. A stored temperature is the nearest hundredth to what the device sent.
 
 ## Other rules
 - The device's `taken_at` decides whose a reading is, and when it arrived doesn't.

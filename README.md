@@ -58,10 +58,14 @@ Each caller sends a bearer token. The operator's is `ADMIN_TOKEN`, and it works 
 | | `GET /support/repairs` | Gives the repairs, newest first |
 
 Times are RFC 3339, and all but `taken_at` are whole minutes. A period includes `from` and not
-`until`. Temperatures are in °C, with up to two decimal places. A list gives `items`, and a `next`
-to pass as `?after=` if there are more than `?limit=` (1,000). An error is `{"error": …}`, often
-with a `code` or a `field`. A write other than an upload or a new token can be retried safely under
-an `Idempotency-Key` header, and an upload can simply be sent again.
+`until`. A list gives `items`, and a `next` to pass as `?after=` if there are more than `?limit=`
+(1,000). An error is `{"error": …}`, often with a `code` or a `field`. A write other than an upload
+or a new token can be retried safely under an `Idempotency-Key` header, and an upload can simply be
+sent again.
+
+Temperatures are in °C, and a comfort range has up to two decimal places. A reading's `celsius` is
+any JSON number, with or without quotes. It has to be from -100 to 150 as it's sent, and is then
+rounded to hundredths, with a tie going to the even one. Only the rounded value is kept.
 
 ## Limits to know about
 - **A wrong clock can put a reading on the wrong side of a sale,** since the device's `taken_at`

@@ -9,7 +9,8 @@ import ./access { Device, Household, Reading }
 import ./dates
 import ./devices
 import ./limits { Paging }
-import ./units { Celsius, Degrees }
+import ./numeral { Numeral }
+import ./units { Celsius }
 
 pub fn add_routes(edit router: http.Router<Text>) {
   // A batch is safe to send again as it is, so it needs no key.
@@ -23,21 +24,17 @@ pub fn add_routes(edit router: http.Router<Text>) {
 // How far ahead a device's clock may run.
 const clock_slack = 5m
 
-// A sensor's glitch can be any number, so an impossible one that Degrees can't hold is read as
-// none.
-data Reported { degrees: Degrees? }
+// A temperature as it was sent. A sensor's glitch can be any number, so none is refused here.
+data Reported { raw: json.RawJson, number: Numeral }
 
 Reported is StandIn {
-  fn stand_in(self) -> json.RawJson { json.encode_raw(@degrees) }
+  fn stand_in(self) -> json.RawJson { @raw }
 
-  rejection = "must be a number, with at most 2 digits after the point"
+  rejection = "must be a number"
 
   fn from_stand_in(take raw: json.RawJson) -> Reported? {
-    if json.try_decode<Degrees>(raw.text()) is some(degrees) { return Reported { degrees } }
-    number = try json.Number.of(raw.text())
-    is_too_cold = (try number.compare(json.Number.from_int(-100))) < 0
-    is_too_warm = (try number.compare(json.Number.from_int(150))) > 0
-    if is_too_cold or is_too_warm { Reported { degrees: none } } else { none }
+    number = try numeral.read(raw)
+    Reported { raw, number }
   }
 }
 
@@ -53,8 +50,7 @@ type Verdict = plausible(NewReading) | rejected(Fault)
 fn judge(sent: Sent, now: Moment) -> Verdict {
   if sent.taken_at < dates.earliest { return :rejected(:clock_not_set) }
   if sent.taken_at > now + clock_slack { return :rejected(:in_future) }
-  degrees = sent.celsius.degrees else return :rejected(:impossible_temperature)
-  celsius = Celsius.of(degrees) else return :rejected(:impossible_temperature)
+  celsius = sent.celsius.number.celsius() else return :rejected(:impossible_temperature)
   :plausible(NewReading { taken_at: sent.taken_at, celsius })
 }
 
@@ -64,8 +60,7 @@ data Receipt is Json { added: Int, duplicates: Int, rejected: List<Rejection> }
 // It's from 2000 on, at most 5 minutes ahead, and from -100 to 150 °C.
 spec fn Sent.is_plausible(self, now: Moment) -> Bool {
   946_684_800_000_000 <= @taken_at.micros() <= now.micros() + 300_000_000
-    and @celsius.degrees is some(degrees)
-    and -10_000 <= degrees.units <= 15_000
+    and @celsius.number.is_possible()
 }
 
 // Returns the readings to add, given the moments that have one. It isn't given their temperatures,
@@ -77,12 +72,13 @@ fn sift(batch: [Sent], stored: Set<Moment>, now: Moment) -> (List<NewReading>, R
   claim receipt.added == new.size
   claim receipt.added + receipt.duplicates + receipt.rejected.size == batch.size
 
-  // Only a plausible reading from the batch is added, and never for a moment that has one.
+  // Only a plausible reading from the batch is added, to the nearest hundredth, and never for a
+  // moment that has one.
   claim every reading in new {
     not stored.has(reading.taken_at) and any sent in batch {
       sent.is_plausible(now)
         and sent.taken_at == reading.taken_at
-        and sent.celsius.degrees == some(reading.celsius)
+        and sent.celsius.number.rounds_to(reading.celsius)
     }
   }
 

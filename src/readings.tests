@@ -4,6 +4,7 @@ import time
 import server/scenarios { Reply, kill, start }
 import server/test_db
 import ./scene { Account, add_device, add_household, with_server }
+import ./units { Degrees }
 
 with scenarios
 with Keys, keys.KeyChecks = scene.fake_keys()
@@ -128,13 +129,25 @@ test "a reading that's wildly wrong doesn't take the rest of its batch with it" 
   })
 }
 
-test "a batch is malformed if a temperature isn't a number, or is possible and has three places" {
-  celsius = each("null", "true", `"warm"`, "21.125", "149.999")
+test "a batch is malformed if a temperature isn't a number" {
+  celsius = each("null", "true", `"abc"`, "[20]", `""`, `"NaN"`, `" 20"`, `"+20"`, `".5"`, `"020"`)
   with_server(() => {
     device = add_device(add_household("ann"), "T-1")
     reply = scene.upload(device, [("01:00:00", "20"), ("02:00:00", celsius)])
     expect (reply.status(), reply.text_at("field")) == (400, "readings[1].celsius")
     expect scene.upload(device, [("01:00:00", `"20"`)]).int_at("added") == 1
+  })
+}
+
+test "a batch is malformed if a reading leaves out its temperature" {
+  with_server(() => {
+    ann = add_household("ann")
+    device = add_device(ann, "T-1")
+    good = `{"taken_at":"2027-03-01T01:00:00Z","celsius":20}`
+    bad = `{"taken_at":"2027-03-01T02:00:00Z"}`
+    reply = device.client.post("/readings", "\{\"readings\":[{good},{bad}]}")
+    expect (reply.status(), reply.text_at("field")) == (400, "readings[1].celsius")
+    expect seen(ann, device) == ""
   })
 }
 

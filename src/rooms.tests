@@ -19,6 +19,15 @@ test "a room's comfort range is 18 to 24 until it's changed, and can't be upside
   })
 }
 
+test "a comfort range has at most two decimal places" {
+  with_server(() => {
+    ann = add_household("ann")
+    expect ann.client.post("/rooms", `{"name":"Hall","comfort_low":18.125}`).status() == 400
+    room = scene.add_room(ann, "Hall")
+    expect ann.client.patch("/rooms/{room}", `{"comfort_high":23.999}`).status() == 400
+  })
+}
+
 test "rooms are listed in the order that they were added, across pages" {
   with_server(() => {
     ann = add_household("ann")
