@@ -217,6 +217,27 @@ test "a history and a report use the rounded temperature" {
   })
 }
 
+test "a null is rejected by itself, and stores nothing" {
+  with_nursery((ann, room, device) => {
+    receipt = device.client.post(
+      "/readings",
+      """
+        \{"readings":[\{"taken_at":"2027-03-01T00:00:00Z","celsius":20},
+          \{"taken_at":"2027-03-01T00:10:00Z","celsius":null},
+          \{"taken_at":"1970-01-01T00:00:00Z","celsius":null}]}
+        """,
+    )
+    expect receipt.int_at("added") == 1
+    expect rejections(receipt) == ["1 no_temperature", "2 clock_not_set"]
+    expect first_hour(ann, room).int_at("measured_minutes") == 30
+
+    expect scene.upload(device, [("00:00:00", "null"), ("00:10:00", "19")]).body
+      == `{"added":1,"duplicates":0,"rejected":[{"index":0,"reason":"no_temperature"}]}`
+    report = first_hour(ann, room)
+    expect (report.int_at("measured_minutes"), report.json_at("average_celsius")) == (40, "19.25")
+  })
+}
+
 type AnyYear = Int where 0 <= it <= 9_999
 type Year = first | recent | last | other(AnyYear)
 type Offset = Int where -23 <= it <= 23
