@@ -17,6 +17,7 @@ const lifetimes = [3, 5]
 
 type Action =
   | measure(device: Which, minute: When, is_late_in_minute: Bool)
+  | fail_to_measure(device: Which, minute: When, is_late_in_minute: Bool)
   | place(device: Which, room: Which?, minute: When)
   | sell(device: Which, minute: When)
   | designate(home: Which, room: Which, device: Which?, minute: When)
@@ -98,6 +99,11 @@ fn Model.act(edit self, world: World, action: Action) {
       if is_new {
         @readings.push(Taken { device, second: minute * 60 + second, celsius })
       }
+    }
+    :fail_to_measure(device, minute, is_late) => {
+      time = "{clock(minute)}:{if is_late { "59" } else { "00" }}"
+      expect scene.upload(world.devices[device], [(time[..], "null")]).body
+        == `{"added":0,"duplicates":0,"rejected":[{"index":0,"reason":"no_temperature"}]}`
     }
     :place(device, room, minute) => {
       sale = @sale_at(device, minute) else return

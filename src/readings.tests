@@ -245,7 +245,7 @@ type Hundredths = Int where -10_000 <= it <= 15_000
 type Digits = Int where 0 <= it <= 400
 
 // One that's `just_past` or `far_past` is outside -100 to 150, by less or more for each digit.
-type Number = possible(Hundredths) | just_past(Bool, Digits) | far_past(Bool, Digits)
+type Number = possible(Hundredths) | just_past(Bool, Digits) | far_past(Bool, Digits) | null
 
 // It's taken in the first or the last second of a year, in any time zone.
 data Drawn { year: Year, is_at_end: Bool, offset: Offset, number: Number }
@@ -268,6 +268,7 @@ fn Drawn.celsius(self) -> Text {
     :possible(hundredths) => "{hundredths}e-2"
     :just_past(is_cold, zeros) => "{if is_cold { -100 } else { 150 }}.{"0".repeat(zeros)}1"
     :far_past(is_cold, zeros) => "{if is_cold { -101 } else { 151 }}e{zeros}"
+    :null => "null"
   }
 }
 
@@ -275,24 +276,26 @@ test "whatever times and numbers a batch has, each good reading is kept and each
   drawn: DrawnBatch,
 ) {
   set_time_limit(2m)
-  var items = List<Text>(), good = Set<Moment>(), bad = List<Int>()
+  var items = List<Text>(), good = Set<Moment>(), bad = List<Text>()
   for index, each in drawn {
     items.push(json.object().put("taken_at", each.time()).raw("celsius", each.celsius()).finish())
     at = (time.parse("{each.time()[..19]}Z") else panic("it's a time")) - 1h * each.offset
 
-    // That's from 2000 to mid-January of 2027. The scene is in March, and far from any year's end.
-    is_in_time = 946_684_800 <= at.seconds() < 1_800_000_000
-    if is_in_time and each.number is :possible(_) { good.add(at) } else { bad.push(index) }
+    // It has to be from 2000 to mid-January of 2027. The scene is in March, far from a year's end.
+    match each.number {
+      _ if at.seconds() < 946_684_800 => bad.push("{index} clock_not_set")
+      _ if at.seconds() >= 1_800_000_000 => bad.push("{index} in_future")
+      :possible(_) => good.add(at)
+      :just_past(_, _) | :far_past(_, _) => bad.push("{index} impossible_temperature")
+      :null => bad.push("{index} no_temperature")
+    }
   }
 
   with_server(() => {
     device = add_device(add_household("ann"), "T-1")
     receipt = device.client.post("/readings", "\{\"readings\":[{items.join(",")}]}")
     expect receipt.status() == 200
-    expect List.filled_by(
-      receipt.int_at("rejected.size"),
-      i => receipt.int_at("rejected.{i}.index"),
-    ) == bad
+    expect rejections(receipt) == bad
     expect receipt.int_at("added") == good.size
     expect test_db.rows("select 1 from reading").size == good.size
   })
