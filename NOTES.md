@@ -15,6 +15,8 @@ None.
    it gives one temperature for each moment. If it gives two, the first to arrive stays.
 7. Only staff can move a recorded date, and each repair is kept, with who made it and why.
 8. A stored temperature is the nearest hundredth to what the device sent.
+9. One reading with a number or a null for its temperature never keeps the rest of its batch from
+   being stored.
 
 ## Other rules
 - The device's `taken_at` decides whose a reading is, and when it arrived doesn't.
@@ -47,9 +49,9 @@ None.
 - Both ends of a comfort range are comfortable. Changing it changes reports on the past too.
 - Averages and hours are rounded to hundredths, with a tie going to the even one. Unknown minutes
   are in neither.
-- An upload rejects, one by one, a reading from before 2000, over 5 minutes ahead, or outside -100
-  to 150 °C. Any other for a moment that has a reading is a duplicate, whatever its temperature. A
-  batch that's malformed or has over 1,000 readings is refused whole.
+- An upload rejects, one by one, a reading from before 2000, over 5 minutes ahead, with a null, or
+  outside -100 to 150 °C, and gives the first of those reasons that applies. Any other for a moment
+  that has a reading is a duplicate, whatever its temperature.
 - A household can have 500 rooms, 10,000 placements for each time that it owns a device, 10,000
   choices of main sensor for each room, and 100 sales of one device. Readings have no quota, and are
   kept for good.

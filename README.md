@@ -67,6 +67,11 @@ Temperatures are in °C, and a comfort range has up to two decimal places. A rea
 any JSON number, with or without quotes. It has to be from -100 to 150 as it's sent, and is then
 rounded to hundredths, with a tie going to the even one. Only the rounded value is kept.
 
+A bad reading is rejected by itself, with its `index` and a `reason`: `clock_not_set`, `in_future`,
+`no_temperature` for a null, or `impossible_temperature`. It stores nothing, so an earlier reading
+goes on counting, and a real one for that moment can still be added. A batch that's malformed in any
+other way, or has over 1,000 readings, gets 400. One of over 256 KiB gets 413.
+
 ## Limits to know about
 - **A wrong clock can put a reading on the wrong side of a sale,** since the device's `taken_at`
   decides whose it is. A fast one can show the buyer the seller's last readings, and a slow one can

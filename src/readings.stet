@@ -24,15 +24,17 @@ pub fn add_routes(edit router: http.Router<Text>) {
 // How far ahead a device's clock may run.
 const clock_slack = 5m
 
-// A temperature as it was sent. A sensor's glitch can be any number, so none is refused here.
-data Reported { raw: json.RawJson, number: Numeral }
+// A temperature as it was sent. A sensor's glitch can be any number, and a measurement that failed
+// is a null. Refusing either of those here would refuse its whole batch.
+data Reported { raw: json.RawJson, number: Numeral? }
 
 Reported is StandIn {
   fn stand_in(self) -> json.RawJson { @raw }
 
-  rejection = "must be a number"
+  rejection = "must be a number or null"
 
   fn from_stand_in(take raw: json.RawJson) -> Reported? {
+    if raw.text() == "null" { return Reported { raw, number: none } }
     number = try numeral.read(raw)
     Reported { raw, number }
   }
@@ -44,23 +46,25 @@ data Batch is Json { readings: SentList }
 
 data NewReading is Row { taken_at: Moment, celsius: Celsius }
 
-type Fault = in_future | clock_not_set | impossible_temperature
+type Fault = in_future | clock_not_set | no_temperature | impossible_temperature
 type Verdict = plausible(NewReading) | rejected(Fault)
 
 fn judge(sent: Sent, now: Moment) -> Verdict {
   if sent.taken_at < dates.earliest { return :rejected(:clock_not_set) }
   if sent.taken_at > now + clock_slack { return :rejected(:in_future) }
-  celsius = sent.celsius.number.celsius() else return :rejected(:impossible_temperature)
+  number = sent.celsius.number else return :rejected(:no_temperature)
+  celsius = number.celsius() else return :rejected(:impossible_temperature)
   :plausible(NewReading { taken_at: sent.taken_at, celsius })
 }
 
 data Rejection { index: Int, reason: Fault }
 data Receipt is Json { added: Int, duplicates: Int, rejected: List<Rejection> }
 
-// It's from 2000 on, at most 5 minutes ahead, and from -100 to 150 °C.
+// It's from 2000 on, at most 5 minutes ahead, and has a number from -100 to 150 °C.
 spec fn Sent.is_plausible(self, now: Moment) -> Bool {
   946_684_800_000_000 <= @taken_at.micros() <= now.micros() + 300_000_000
-    and @celsius.number.is_possible()
+    and @celsius.number is some(number)
+    and number.is_possible()
 }
 
 // Returns the readings to add, given the moments that have one. It isn't given their temperatures,
@@ -78,7 +82,8 @@ fn sift(batch: [Sent], stored: Set<Moment>, now: Moment) -> (List<NewReading>, R
     not stored.has(reading.taken_at) and any sent in batch {
       sent.is_plausible(now)
         and sent.taken_at == reading.taken_at
-        and sent.celsius.number.rounds_to(reading.celsius)
+        and sent.celsius.number is some(number)
+        and number.rounds_to(reading.celsius)
     }
   }
 

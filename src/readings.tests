@@ -129,13 +129,22 @@ test "a reading that's wildly wrong doesn't take the rest of its batch with it" 
   })
 }
 
-test "a batch is malformed if a temperature isn't a number" {
-  celsius = each("null", "true", `"abc"`, "[20]", `""`, `"NaN"`, `" 20"`, `"+20"`, `".5"`, `"020"`)
+test "a batch is malformed if a temperature is neither a number nor null" {
+  celsius =
+    each("true", "[20]", `"abc"`, `"null"`, `""`, `"NaN"`, `" 20"`, `"+20"`, `".5"`, `"020"`)
   with_server(() => {
     device = add_device(add_household("ann"), "T-1")
     reply = scene.upload(device, [("01:00:00", "20"), ("02:00:00", celsius)])
     expect (reply.status(), reply.text_at("field")) == (400, "readings[1].celsius")
     expect scene.upload(device, [("01:00:00", `"20"`)]).int_at("added") == 1
+  })
+}
+
+test "a null and a number are read the same with spaces around them" {
+  with_nursery((ann, _, device) => {
+    receipt = upload_in_turn(device, [" null\n", "\t21.0625 ", ` "21.135" `])
+    expect rejections(receipt) == ["0 no_temperature"]
+    expect seen(ann, device) == "21.06 21.14"
   })
 }
 
