@@ -1,5 +1,7 @@
 // Runs generated actions on the server and on a slow model, which is written from the rules in
-// NOTES.md and calls none of the server's code. Times are minutes after midnight.
+// NOTES.md and calls none of the server's code. Times are minutes after midnight, and temperatures
+// are hundredths of a degree.
+import decimal
 import keys
 import time
 import server/scenarios { Reply }
@@ -86,18 +88,30 @@ fn moment(minute: Int) -> Text {
   time.format((time.parse(at("00:00")) else panic("it's a time")) + 1m * minute)
 }
 
+// Returns the nearest hundredth, or the even one of two that are as near.
+fn nearest(thousandths: Int) -> Int {
+  either = [thousandths / 10, thousandths / 10 + 1]
+  either.min_by(each => ((each * 10 - thousandths).abs(), each % 2)) else panic("there are two")
+}
+
 fn Model.act(edit self, world: World, action: Action) {
   match action {
     :measure(device, minute, is_late) => {
       // No two are the same, and from the first few on they're too cold, comfortable and too warm.
-      (second, celsius) = (if is_late { 59 } else { 0 }, 3 + @readings.size * 7 % 37)
+      // Some are ties, and the fourth is only comfortable once it's rounded.
+      thousandths = (3 + @readings.size * 7 % 37) * 1_000 + [5, 15, -6, 4, -5][@readings.size % 5]
+      second = if is_late { 59 } else { 0 }
       time = "{clock(minute)}:{second.zero_pad(2)}"
       is_new =
         not @readings.any(each => (each.device, each.second) == (device, minute * 60 + second))
-      receipt = scene.upload(world.devices[device], [(time[..], "{celsius}"[..])])
+      receipt = scene.upload(world.devices[device], [(time[..], decimal.text(thousandths, 3)[..])])
       expect (receipt.int_at("added") == 1) == is_new
       if is_new {
-        @readings.push(Taken { device, second: minute * 60 + second, celsius })
+        @readings.push(Taken {
+          device,
+          second: minute * 60 + second,
+          celsius: nearest(thousandths),
+        })
       }
     }
     :fail_to_measure(device, minute, is_late) => {
@@ -232,7 +246,7 @@ fn World.get(self, home: Int, room: Int, view: Str, from: Int) -> Reply {
 fn Model.compare_history(self, world: World, home: Int, room: Int, from: Int) {
   expected = runs(from, @sources(home, room, from)).map(run => {
     shown = match run.value {
-      some(it) => "{it.celsius}.00 {world.devices[it.device].id} {it.is_main}"
+      some(it) => "{decimal.text(it.celsius, 2)} {world.devices[it.device].id} {it.is_main}"
       none => "null null null"
     }
 
@@ -250,7 +264,7 @@ fn Model.compare_report(self, world: World, home: Int, room: Int, from: Int) {
   expect report.int_at("measured_minutes") == known.size
   expect report.int_at("unknown_minutes") == sources.size - known.size
 
-  (cold, warm) = (known.count(each => each < 18), known.count(each => each > 24))
+  (cold, warm) = (known.count(each => each < 1_800), known.count(each => each > 2_400))
   expect (report.int_at("minutes_too_cold"), report.int_at("minutes_too_warm")) == (cold, warm)
   expect is_to_nearest_hundredth(report.json_at("hours_outside_comfort"), cold + warm, 60)
 
@@ -258,7 +272,7 @@ fn Model.compare_report(self, world: World, home: Int, room: Int, from: Int) {
   expect if known.is_empty() {
     average == "null"
   } else {
-    is_to_nearest_hundredth(average, known.sum(), known.size)
+    is_to_nearest_hundredth(average, known.sum(), known.size * 100)
   }
 
   gaps = runs(from, sources.map(each => each is none)).filter(run => run.value)
@@ -285,7 +299,7 @@ fn Model.compare_readings(self, world: World, home: Int, device: Int) {
     each => each.device == device and @owner_at(device, each.second / 60) == some(home)
   )
   expect listed(reply, "items", ["celsius"])
-    == theirs.sorted_by(each => each.second).map(each => "{each.celsius}.00")
+    == theirs.sorted_by(each => each.second).map(each => decimal.text(each.celsius, 2))
 }
 
 // Both devices start in the first household's first room, with readings for the actions to disturb.

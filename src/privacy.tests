@@ -131,11 +131,21 @@ test "a seller and a buyer read the same, whatever the other has done" (
 // There are few of each, so that an upload often guesses what's stored.
 type Second = Int where 0 <= it < 4
 type Warmth = Int where 19 <= it <= 21
-type Readings = List<(Second, Warmth)> where it.size <= 8
+type Form = whole | finer | null
+data Measured { second: Second, warmth: Warmth, form: Form }
+type Readings = List<Measured> where it.size <= 8
+
+fn Measured.celsius(self) -> Text {
+  match @form {
+    :whole => "{@warmth}"
+    :finer => "{@warmth}.004"
+    :null => "null"
+  }
+}
 
 // Runs a new service in which the device stores some readings and is sold. Returns its receipts for
 // the guesses, which it sends one by one and then together.
-fn receipts_for(stored: [(Second, Warmth)], guesses: [(Second, Warmth)]) -> List<Text> {
+fn receipts_for(stored: [Measured], guesses: [Measured]) -> List<Text> {
   var seen = List<Text>()
   with_server(() => {
     (ann, bo) = (scene.add_household("ann"), scene.add_household("bo"))
@@ -149,8 +159,8 @@ fn receipts_for(stored: [(Second, Warmth)], guesses: [(Second, Warmth)]) -> List
   seen
 }
 
-fn send(device: Account, readings: [(Second, Warmth)]) -> Text {
-  written = readings.map(((second, celsius)) => ("01:00:0{second}", "{celsius}"))
+fn send(device: Account, readings: [Measured]) -> Text {
+  written = readings.map(each => ("01:00:0{each.second}", each.celsius()))
   reply = upload(device, written.map(((time, celsius)) => (time[..], celsius[..])))
   expect reply.status() == 200
   reply.body
@@ -161,6 +171,6 @@ test "a device's token is sent the same, whatever temperatures are stored" (
   guesses: Readings,
 ) {
   set_time_limit(5m)
-  others = stored.map(((second, celsius)) => (second, Warmth(19 + (celsius + 1) % 3)))
+  others = stored.map(each => Measured { ..each, warmth: 19 + (each.warmth + 1) % 3 })
   expect receipts_for(stored, guesses + stored) == receipts_for(others, guesses + stored)
 }
