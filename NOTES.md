@@ -57,3 +57,6 @@ None.
   kept for good.
 - Six histories or reports are worked out at a time, and two for one household. One that waits over
   a minute gets 503.
+- `/healthz` gives 503 if the database hasn't answered a read within 2 seconds, even if it's only
+  busy. It doesn't try a write, and its answer may be a quarter of a second old. After an outage in
+  which connections went silent, it can take about 10 seconds to give 200 again.

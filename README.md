@@ -36,10 +36,12 @@ call $home "/rooms/$room/report?from=2026-01-01T00:00:00Z&until=2026-01-01T01:00
 That hour has 45 measured minutes and 15 unknown, an average of 19.00, and 0.25 hours outside comfort.
 
 ## Routes
-Each caller sends a bearer token. The operator's is `ADMIN_TOKEN`, and it works on support's routes too.
+Every route but `/healthz` takes a bearer token. The operator's is `ADMIN_TOKEN`, and it works on
+support's routes too.
 
 | Caller | Route | Takes, or gives |
 |-|-|-|
+| Anyone | `GET /healthz` | Gives 200, or 503 within 5 seconds while the database can't be reached, and tells nothing else |
 | Operator | `POST /accounts` | `name`, and a `role` of `household` or `support` |
 | | `POST /devices` | `serial`, `household_id`, `starts_at`, `stale_after_minutes` (30) |
 | | `POST /accounts/:id/token` | Gives a new token for an account or a device, and ends its last |
@@ -137,6 +139,8 @@ which repairs are allowed, that the log names the real caller, and callers actin
   and main sensors, and compares the other owner's replies byte for byte. It doesn't compare timing.
   It also compares a device's receipts over different stored temperatures.
 - src/arrival.tests sends one drawn set of readings in different orders and batches, late and twice.
+- src/main.tests takes the database away in several ways, and times `/healthz`. test/outage.py does
+  so with the built program, while 700 uploads wait.
 - test/largest.py runs a year of readings through the built program.
 - test/busiest.py fills the quotas of sales, placements and main sensors, and times each read.
 

@@ -6,6 +6,7 @@ import cores
 import keys
 import settings
 import system
+import tasks
 import server/config
 import server/db { Db, Tx }
 import server/http
@@ -39,7 +40,13 @@ fn add_routes(edit router: http.Router<Text>) {
   history.add_routes(edit router)
   report.add_routes(edit router)
   support.add_routes(edit router)
-  router.health("/healthz", () => true)
+  router.health("/healthz", can_reach_database)
+}
+
+// A monitor is owed an answer within 5 seconds, even if the database has gone silent.
+fn can_reach_database() -> Bool {
+  _ = tasks.limit_waits(2s, () => db.one<Int>("select 1")) catch _ { return false }
+  true
 }
 
 // HOSTS lists the names that the server answers to, and DATABASE_URL names the database.
