@@ -215,6 +215,16 @@ test "the range is judged on the number as it was sent" {
   })
 }
 
+test "an exponent may be any size" {
+  huge = "9".repeat(30)
+  with_nursery((ann, _, device) => {
+    texts = ["1e{huge}", "-1e{huge}", "0e{huge}", "-1e-{huge}", `"2e1"`, "1.5E2", "-1e+2", "-0"]
+    receipt = upload_in_turn(device, texts.map(text => text[..]))
+    expect rejections(receipt) == [0, 1].map(index => "{index} impossible_temperature")
+    expect seen(ann, device) == "0.00 0.00 20.00 150.00 -100.00 0.00"
+  })
+}
+
 test "a history and a report use the rounded temperature" {
   with_nursery((ann, room, device) => {
     expect scene.upload(device, [("00:00:00", "17.996"), ("00:30:00", "17.994")]).status() == 200

@@ -1,11 +1,36 @@
 #!/usr/bin/env python3
 """Runs the largest requests through the built server: full batches from two devices at once, and
 then the longest history and report, over a year in which every other minute is a gap.
-The report is also asked for twelve times at once."""
+The report is also asked for twelve times at once, and batches are filled with the longest numbers."""
+import random
 import time
 from concurrent.futures import ThreadPoolExecutor
+from decimal import ROUND_HALF_EVEN, Decimal
 
-from client import MONTH, YEAR, add_device, add_household, at, call, timed, upload, with_server
+from client import (
+    MONTH, YEAR, add_device, add_household, at, call, timed, token_of, upload, with_server,
+)
+
+
+def send_longest_numbers(household, home):
+    """Each batch is nearly 256 KiB, and what's stored is compared with Python's rounding."""
+    rng = random.Random(1)
+
+    def number(places):
+        rest = rng.choice(["5".ljust(places - 3, "0"), "4".ljust(places - 3, "9")]) + rng.choice("01")
+        return f"{rng.randint(-99, 149)}.{rng.randrange(100):02}{rest}"
+
+    for count, places in [(1000, 205), (1, 262_000)]:
+        device = add_device(f"fine-{count}", household, home, None)
+        numbers = [number(places) for _ in range(count)]
+        batch = [{"taken_at": at(m), "celsius": each} for m, each in enumerate(numbers)]
+        token, began = token_of(device), time.monotonic()
+        assert call(token, "/readings", {"readings": batch})["added"] == count
+        print(f"{time.monotonic() - began:.2f} s: {count} readings with {places} places uploaded")
+        stored = [each["celsius"] for each in call(home, f"/devices/{device}/readings")["items"]]
+        assert stored == [
+            float(Decimal(each).quantize(Decimal("0.01"), ROUND_HALF_EVEN)) for each in numbers
+        ]
 
 
 def run():
@@ -31,6 +56,8 @@ def run():
     history = timed(home, f"/rooms/{room}/history?from={at(0)}&until={at(MONTH)}")
     assert [each["celsius"] for each in history["stretches"]] == [20, None, 30, None] * (MONTH // 4)
     assert len(timed(home, f"/devices/{spare}/readings")["items"]) == 1000
+
+    send_longest_numbers(household, home)
 
 
 with_server(run)
