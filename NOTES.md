@@ -1,7 +1,8 @@
 # Notes
 
 ## Open questions
-None.
+- **Is 256 KiB enough for a batch?** Rule 9 holds within that limit, which leaves about 200 digits
+  for each of 1,000 readings. A number so long that its batch passes the limit gets 413 for all of it.
 
 ## Rules that must always hold
 1. My household sees only readings taken while we owned the device, whenever they were uploaded.

@@ -111,6 +111,10 @@ other way, or has over 1,000 readings, gets 400. One of over 256 KiB gets 413.
 new moment that has a plausible one, wherever that is in the batch, and picks no others. It rejects
 just those that aren't plausible, and its three counts add up to the batch.
 
+**Proved,** given a number's sign, digits and exponent: the range is judged on its exact value, and
+the temperature that's picked is its nearest hundredth, with a tie going to the even one. Finding
+those parts in the JSON is only tested, and so is a null, quotes or a wild number not getting 400.
+
 The proofs cover calls that return. They can't see which rows a SQL statement reads or writes, and
 they stop at the reply's record, before it's turned into JSON. When a reading was taken is always
 what its device said.
@@ -130,18 +134,21 @@ histories and reports use the query for a household's readings, and only an uplo
 
 **Only tested:** loading the right readings and dates, which includes taking the last reading in a
 minute, the order of tied sensors, and leaving out minutes that haven't begun. Also that the raw
-list leaves nothing out, which way a half rounds, who may call what, reading and storing uploads,
-which repairs are allowed, that the log names the real caller, and callers acting at once.
+list leaves nothing out, which way a half rounds in a report, who may call what, reading and storing
+uploads, which reason a rejection gives, which repairs are allowed, that the log names the real
+caller, the health check, and callers acting at once.
 - src/model.tests compares the whole server with a slow model of the rules, on generated moves,
   sales, main sensors, uploads and repairs. That includes reports that cross from one week's load to
   the next.
 - src/privacy.tests runs two services that differ only in one owner's readings, rooms, placements
   and main sensors, and compares the other owner's replies byte for byte. It doesn't compare timing.
   It also compares a device's receipts over different stored temperatures.
+- src/readings.tests draws batches with any date, with nulls, and with numbers of any length and
+  notation, and checks what's stored and what's rejected.
 - src/arrival.tests sends one drawn set of readings in different orders and batches, late and twice.
 - src/main.tests takes the database away in several ways, and times `/healthz`. test/outage.py does
   so with the built program, while 700 uploads wait.
-- test/largest.py runs a year of readings through the built program.
+- test/largest.py runs a year of readings through the built program, and the longest numbers.
 - test/busiest.py fills the quotas of sales, placements and main sensors, and times each read.
 
 A year's report takes about a second for each sensor that reads once a minute.
