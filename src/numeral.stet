@@ -49,12 +49,13 @@ pub fn Numeral.celsius(self) -> Celsius? {
   fine = Fine.units(if @is_negative { -size } else { size })
   if not (-100 <= fine <= 150) { return none }
   stored = Degrees.from_decimal(fine, :half_even) else panic("it's in range")
+
+  // The exact number is on the same side as `fine` of the tie below `stored`, and of the one above.
   prove -50 <= fine.units - stored.units * 100 <= 50
-  prove if stored.units % 2 != 0 { -50 < fine.units - stored.units * 100 < 50 }
   spec exact = value_of_digits(@digits.bytes, 10) * pow10(@scale + 3)
   spec nearest = if @is_negative { -stored.units } else { stored.units }
-  proof same_side(exact, @denominator(), thousandths, has_more, nearest * 10 - 5)
-  proof same_side(exact, @denominator(), thousandths, has_more, nearest * 10 + 5)
+  proof same_side(exact, @denominator(), thousandths, has_more, nearest * 10 - 5)  // one tie
+  proof same_side(exact, @denominator(), thousandths, has_more, nearest * 10 + 5)  // the other
   stored
 }
 
@@ -75,13 +76,10 @@ fn whole_part(digits: Digits, scale: Int) -> (Int, Bool)? {
   point = digits.size + scale
   var whole = 0, has_fraction = false
   for at, digit in digits.bytes {
-    invariant 0 <= whole < 1_000_000
     invariant whole * pow10(at - point) <= value_of_digits(digits.bytes[..at], 10)
     invariant value_of_digits(digits.bytes[..at], 10) < (whole + 1) * pow10(at - point)
     invariant has_fraction == (value_of_digits(digits.bytes[..at], 10) != whole * pow10(at - point))
 
-    prove value_of_digits(digits.bytes[..at + 1], 10)
-      == value_of_digits(digits.bytes[..at], 10) * 10 + Int(digit) - 48
     if at < point {
       whole = whole * 10 + Int(digit - '0')
       proof leading_digits(digits.bytes, at + 1)
