@@ -89,6 +89,7 @@ def run():
                 time.sleep(0.5)
             print(f"{time.monotonic() - began:.2f} s: recovered from {outage}")
 
+        time.sleep(REUSED_FOR)
         assert health() == 200
         assert send(100 + turn)["added"] == 1
 
