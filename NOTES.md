@@ -1,30 +1,33 @@
 # Notes
 
 ## Open questions
-- **Is 256 KiB enough for a batch?** Rule 9 holds within that limit, which leaves about 200 digits
-  for each of 1,000 readings. A number so long that its batch passes the limit gets 413 for all of it.
+None.
 
 ## Rules that must always hold
 1. My household sees only readings taken while we owned the device, whenever they were uploaded.
    A device's token reveals no temperature.
-2. A device has one owner at a time, and is in at most one room, which is that owner's.
+2. A device has exactly one owner at each minute from its first, even when corrections, sales and
+   placements arrive at once. It's in at most one room, which is that owner's.
 3. A reading stops counting for my room when it goes stale, or its sensor moves or is sold.
 4. My main sensor is used whenever it has a reading that counts. Otherwise another one in the room
    is, and a minute is unknown only if none has one.
 5. Measured and unknown minutes add up exactly to the period that I asked for.
 6. My history is the same whether a device's readings arrive late, twice or out of order, as long as
    it gives one temperature for each moment. If it gives two, the first to arrive stays.
-7. Only staff can move a recorded date, and each repair is kept, with who made it and why.
+7. Only staff can move a recorded date or correct a record. Each repair and correction is kept, with
+   who made it, why, and what it replaced.
 8. A stored temperature is the nearest hundredth to what the device sent.
 9. One reading with a number or a null for its temperature never keeps the rest of its batch from
-   being stored.
+   being stored, in a batch of up to 256 KiB.
+10. After any corrections, my readings, histories and reports are just what they'd be if the records
+    that still stand had been made rightly in the first place. No reading is changed or lost.
 
 ## Other rules
 - The device's `taken_at` decides whose a reading is, and when it arrived doesn't.
 - Of two temperatures for one moment, the first to arrive stays.
 - A repair doesn't narrow the dates at which a household may record its own placements and main
   sensors.
-- A buyer doesn't have to accept a device. Only the recorded owner can pass one on.
+- A buyer doesn't have to accept a device. Only the recorded owner, or staff, can pass one on.
 - The operator holds and installs a device's token, and it outlasts a sale. If it leaks, the
   operator replaces it.
 - A reading counts from the start of the minute in which it was taken, for its device's
@@ -33,7 +36,8 @@
 - Without a main sensor's reading, the one from the latest minute is used. A tie goes to the device
   that the household has owned longer, and then to the one that was recorded first.
 - Every placement is a move, even into the same room, so the readings before it stop counting.
-- A buyer's device is in no room until they place it.
+- A household that gains a new ownership, by a sale or a correction, has the device in no room until
+  it places it.
 - A placement or a choice of main sensor replaces any other for the same minute.
 - A main sensor has to be owned when it's chosen, and is only preferred while it's in the room.
 - A recorded date is from 2000 on, and no later than the end of the current minute.
@@ -42,11 +46,26 @@
 - A repair can't change the order of a device's owners, or move a placement or a main sensor to a
   time when the household didn't own the device. Repairing a sale leaves placements' dates alone, and
   whatever part of one falls outside its ownership doesn't count.
+- Cancelling an ownership gives its time to the owner before it, and later sales stand. A missed
+  sale's buyer has the device until the next recorded sale.
+- A household that loses an ownership loses its placements with it, for good, and nobody inherits
+  them. Its choices of main sensor stay. An ownership that grows or shrinks keeps its placements, so
+  one that fell outside it can count again.
+- Two ownerships in a row by one household become one, with the placements of both. Where both have
+  one for a minute, the later ownership's stays.
+- A reassigned ownership keeps its id, and a missed sale gets a new one. Ownerships that become one
+  have the id of the earliest, and the others' ids then get 404, as a lost placement's does.
+- When a placement or a main sensor is cancelled, the one before it runs on, and its minute is free.
+  A cancelled placement isn't a move.
+- A correction is refused for its body first, then for an unknown record, then for a date in the
+  future or an unknown household, and only then with a 409.
 - The ids of new rooms, placements and main sensors are random numbers of up to 15 digits, so they
-  say nothing of other households. Ownerships are numbered in order across the service, which
-  settles ties. The time that a reply takes isn't hidden.
+  say nothing of other households. Ownerships are numbered across the service in the order that they
+  were recorded, which settles ties and orders a household's devices. The time that a reply takes
+  isn't hidden.
 - Rooms are listed in the order that they were added.
-- Support sees dates and ids, and never a temperature. The operator can make any household's token.
+- Support sees dates, ids and serials, and never a temperature. The operator can make any
+  household's token.
 - Both ends of a comfort range are comfortable. Changing it changes reports on the past too.
 - Averages and hours are rounded to hundredths, with a tie going to the even one. Unknown minutes
   are in neither.
@@ -56,6 +75,8 @@
 - A household can have 500 rooms, 10,000 placements for each time that it owns a device, 10,000
   choices of main sensor for each room, and 100 sales of one device. Readings have no quota, and are
   kept for good.
+- Cancelled records don't count toward a quota, and no quota refuses a correction. A household that
+  one leaves over its quota of placements can still replace them, but can't add any.
 - Six histories or reports are worked out at a time, and two for one household. One that waits over
   a minute gets 503.
 - `/healthz` gives 503 if the database hasn't answered a read within 2 seconds, even if it's only
