@@ -217,6 +217,8 @@ Repairs is tables.Shared { name = "repair" }
 
 pub fn repairs(_: Staff<Text>) -> sql.Writable<Repairs, sql.Everyone> { Repairs.rows() }
 
+pub fn known_devices(_: Staff<Text>) -> sql.Rows<Devices> { Devices.rows().read_only() }
+
 pub fn all_placements(staff: Staff<Text>) -> sql.Writable<Placements, sql.Everyone> {
   Placements.whole().for_staff(staff)
 }

@@ -15,6 +15,7 @@ import ./main_sensors { MainSensor }
 import ./placements { Placement }
 
 pub fn add_routes(edit router: http.Router<Text>) {
+  router.read("GET /support/devices", find_device)
   router.read("GET /support/devices/:device_id/ownerships", list_ownerships)
   router.change("PATCH /support/ownerships/:id", repair_ownership)
   router.read("GET /support/devices/:device_id/placements", list_placements)
@@ -50,6 +51,15 @@ fn log_repair(staff: Staff<Text>, edit tx: Tx, kind: Kind, id: Int, was: Moment,
     insert into {access.repairs(staff)} (kind, record_id, old_starts_at, new_starts_at, reason, made_by)
     values ({kind}, {id}, {was}, {new.starts_at}, {new.reason}, {staff.id})
     """)
+}
+
+// ## Devices
+
+data Search is http.Query { serial: Text }
+data Found is Json, Row { id: Uuid, serial: Text }
+
+fn find_device(staff: Staff<Text>, search: Search, paging: Paging) -> Page<Found> {
+  db.page<Found>(access.known_devices(staff).where("serial = {search.serial}"), "id", paging.page())
 }
 
 // ## Ownerships

@@ -116,3 +116,24 @@ test "repairing a main sensor's date changes which device is preferred" {
     expect sam.client.get("/support/repairs").text_at("items.0.kind") == "main_sensor"
   })
 }
+
+test "staff find a device by exactly its serial" {
+  with_server(() => {
+    (ann, sam) = (add_household("ann"), add_support("sam"))
+    (device, _) = (add_device(ann, "T-1"), add_device(ann, "T-10"))
+    for client in [sam.client, scene.operator()] {
+      expect client.get("/support/devices?serial=T-1").json_at("items")
+        == "[{json.object().put("id", device.id).put("serial", "T-1").finish()}]"
+    }
+
+    for serial in ["t-1", "T-", "T-1%20", "T-_", "%25", "", "T".repeat(101)[..]] {
+      expect sam.client.get("/support/devices?serial={serial}").json_at("items") == "[]"
+    }
+
+    expect sam.client.get("/support/devices").text_at("field") == "serial"
+    expect sam.client.get("/support/devices?serial=%00").status() == 400
+    for client in [ann.client, device.client] {
+      expect client.get("/support/devices?serial=T-1").status() == 403
+    }
+  })
+}
