@@ -215,7 +215,19 @@ pub fn readings_seen_by(home: Household, device_id: Uuid) -> sql.Rows<Reading> {
 pub type Repairs {}
 Repairs is tables.Shared { name = "repair" }
 
+pub Repairs is row_ids.Table {
+  Key = Int
+  fn column() -> row_ids.Column { Repairs.whole().ids_in("id") }
+}
+
 pub fn repairs(_: Staff<Text>) -> sql.Writable<Repairs, sql.Everyone> { Repairs.rows() }
+
+pub type LostPlacements {}
+LostPlacements is tables.Shared { name = "lost_placement" }
+
+pub fn lost_placements(_: Staff<Text>) -> sql.Writable<LostPlacements, sql.Everyone> {
+  LostPlacements.rows()
+}
 
 pub fn known_devices(_: Staff<Text>) -> sql.Rows<Devices> { Devices.rows().read_only() }
 

@@ -225,5 +225,85 @@ pub Migrations is db.Schema {
       "main_sensor",
       "(new.id, new.room_id) = (old.id, old.room_id)",
     ),
+    // A correction deletes the records that no longer stand, so no query has to leave them out. Its
+    // entry has them in `before`, and each placement that it deletes is copied to `lost_placement`.
+    // The rules go by the log's latest entry, so that an earlier one can't excuse a later change.
+    db.step(
+      "log_corrections",
+      """
+        alter table repair
+          add action text not null default 'move'
+            check (action in ('move', 'cancel', 'reassign', 'record')),
+          add before json,
+          add after json,
+          alter record_id drop not null,
+          alter old_starts_at drop not null,
+          alter new_starts_at drop not null,
+          add constraint repair_fits_its_action check (
+            (num_nonnulls(record_id, old_starts_at, new_starts_at), num_nonnulls(before, after))
+              = case action when 'move' then (3, 0) else (0, 2) end);
+        create table lost_placement (
+          id bigint not null,
+          repair_id bigint not null references repair,
+          household_id uuid not null,
+          ownership_id bigint not null,
+          room_id bigint,
+          starts_at whole_minute not null,
+          primary key (id, repair_id))
+        """,
+    ),
+    db_rules.on_update("lost_placement_is_final", "lost_placement", "false"),
+    db_rules.on_delete("lost_placement_is_kept", "lost_placement", "false"),
+    db_rules.on_insert(
+      "move_was_made",
+      "repair",
+      """
+        new.action <> 'move' or new.new_starts_at = case new.kind
+          when 'ownership' then (select starts_at from ownership where id = new.record_id)
+          when 'placement' then (select starts_at from placement where id = new.record_id)
+          when 'main_sensor' then (select starts_at from main_sensor where id = new.record_id)
+        end
+        """,
+    ),
+    db_rules.drop("repair_was_made"),
+    db_rules.on_insert(
+      "correction_was_made",
+      "repair",
+      """
+        new.action = 'move' or case new.kind
+          when 'placement' then not exists (
+            select 1 from json_to_recordset(new.before) as was (id bigint), placement
+            where placement.id = was.id)
+          when 'main_sensor' then not exists (
+            select 1 from json_to_recordset(new.before) as was (id bigint), main_sensor
+            where main_sensor.id = was.id)
+        end
+        """,
+    ),
+    db_rules.on_delete(
+      "placement_loss_is_logged",
+      "placement",
+      """
+        exists (
+          select 1 from lost_placement lost
+          where lost.id = old.id and lost.repair_id = (select max(id) from repair)
+            and (lost.household_id, lost.ownership_id, lost.room_id, lost.starts_at)
+              is not distinct from (old.household_id, old.ownership_id, old.room_id, old.starts_at))
+        """,
+    ),
+    db_rules.drop("placement_is_kept"),
+    db_rules.on_delete(
+      "main_sensor_loss_is_logged",
+      "main_sensor",
+      """
+        exists (
+          select 1 from repair, json_to_recordset(repair.before)
+            as was (id bigint, room_id bigint, device_id uuid, starts_at timestamptz)
+          where repair.id = (select max(id) from repair) and repair.kind = 'main_sensor'
+            and (was.id, was.room_id, was.device_id, was.starts_at)
+              is not distinct from (old.id, old.room_id, old.device_id, old.starts_at))
+        """,
+    ),
+    db_rules.drop("main_sensor_is_kept"),
   ]
 }

@@ -1,4 +1,5 @@
 // Tries the rules about recorded dates with statements that no route sends, and an upgrade.
+import json
 import keys
 import sql
 import tasks
@@ -65,8 +66,8 @@ test "a sale's date can't be changed by putting in an owner, or by replacing a r
       select device_id, household_id, '2027-03-01T04:00Z', starts_at from ownership where id = 2
       """)
       == "ownership_end_is_logged"
-    expect refusal("delete from placement") == "placement_is_kept"
-    expect refusal("delete from main_sensor") == "main_sensor_is_kept"
+    expect refusal("delete from placement") == "placement_loss_is_logged"
+    expect refusal("delete from main_sensor") == "main_sensor_loss_is_logged"
     expect refusal("update placement set id = 1") == "placement_is_the_same"
     expect refusal("update main_sensor set room_id = (select id from room where name = 'Shed')")
       == "main_sensor_is_the_same"
@@ -88,7 +89,7 @@ test "an entry in the log needs its change, a reason and a member of staff, and 
       insert into repair (kind, record_id, old_starts_at, new_starts_at, reason, made_by)
       select kind, record_id, new_starts_at, '2027-03-01T03:00Z', reason, made_by from repair
       """)
-      == "repair_was_made"
+      == "move_was_made"
     expect refusal("""
       insert into repair (kind, record_id, old_starts_at, new_starts_at, reason, made_by)
       select kind, record_id, new_starts_at, new_starts_at, '', made_by from repair
@@ -135,5 +136,70 @@ test "rooms from before ids were random keep their ids, and their place in the l
     added = scene.add_room(ann, "New")
     listed = ann.client.get("/rooms")
     expect List.filled_by(3, i => listed.int_at("items.{i}.id")) == [1, 2, added]
+  })
+}
+
+test "a date that was repaired before there were corrections is still in the log, as a move" {
+  steps_before = 28  // The next is "log_corrections".
+  inserts: List<Sql> = [
+    "insert into account (id, name, role) values ('00000000-0000-4000-8000-000000000001', 'ann', 'household')",
+    "insert into account (name, role) values ('T-1', 'device')",
+    "insert into device select id, name, 30 from account where role = 'device'",
+    """
+      insert into ownership (device_id, household_id, starts_at)
+      select id, '00000000-0000-4000-8000-000000000001', '2026-01-01T01:00Z' from device
+      """,
+    """
+      insert into repair (kind, record_id, old_starts_at, new_starts_at, reason, made_by, made_at)
+      values ('ownership', 1, '2026-01-01T00:00Z', '2026-01-01T01:00Z', 'late', 'operator', '2026-02-01Z')
+      """,
+  ]
+  test_db.run(main.main, Migrations.steps[..steps_before], inserts: inserts, () => {
+    expect scene.operator().get("/support/repairs").json_at("items.0")
+      == json.object()
+        .put("id", 1)
+        .put("action", "move")
+        .put("kind", "ownership")
+        .put("record_id", 1)
+        .put("old_starts_at", "2026-01-01T00:00:00.000Z")
+        .put("new_starts_at", "2026-01-01T01:00:00.000Z")
+        .put("reason", "late")
+        .put("made_by", "operator")
+        .put("made_at", "2026-02-01T00:00:00.000Z")
+        .finish()
+  })
+}
+
+test "a placement or a main sensor is only deleted along with an entry that keeps it as it was" {
+  with_server(() => {
+    (sam, records) = record_dates()
+    expect refusal("""
+      insert into repair (action, kind, reason, made_by, before, after)
+      select 'cancel', 'placement', 'why', 'operator', json_agg(placement), '[]'
+      from placement
+      """)
+      == "correction_was_made"
+    expect refusal("""
+      with gone as (delete from main_sensor returning id, room_id, starts_at)
+      insert into repair (action, kind, reason, made_by, before, after)
+      select 'cancel', 'main_sensor', 'why', 'operator', json_agg(gone), '[]'
+      from gone
+      """)
+      == "main_sensor_loss_is_logged"
+
+    // An earlier entry won't do.
+    expect scene.cancel(sam, records[1]).status() == 201
+    expect repair(sam, records[2], "06:00").status() == 200
+    expect refusal("""
+      with gone as (delete from placement returning *)
+      insert into lost_placement
+      select id, (select min(id) from repair), household_id, ownership_id, room_id, starts_at
+      from gone
+      """)
+      == "placement_loss_is_logged"
+
+    expect scene.cancel(sam, records[0]).status() == 201
+    expect refusal("update lost_placement set room_id = null") == "lost_placement_is_final"
+    expect refusal("delete from lost_placement") == "lost_placement_is_kept"
   })
 }

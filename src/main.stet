@@ -12,6 +12,7 @@ import server/db { Db, Tx }
 import server/http
 import ./access { Role }
 import ./accounts
+import ./corrections
 import ./database
 import ./devices
 import ./evidence
@@ -40,6 +41,7 @@ fn add_routes(edit router: http.Router<Text>) {
   history.add_routes(edit router)
   report.add_routes(edit router)
   support.add_routes(edit router)
+  corrections.add_routes(edit router)
   router.health("/healthz", can_reach_database)
 }
 

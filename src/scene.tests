@@ -106,3 +106,7 @@ pub fn repair(staff: Account, record: Str, time: Str) -> Reply {
   body = json.object().put("starts_at", at(time)).put("reason", "wrong date").finish()
   staff.client.patch("/support/{record}", body)
 }
+
+pub fn cancel(staff: Account, record: Str) -> Reply {
+  staff.client.post("/support/{record}/cancel", `{"reason":"a mistake"}`)
+}

@@ -6,8 +6,9 @@ import uuid { Uuid }
 import server/db { Page, Tx }
 import server/http { Staff }
 import server/row
+import server/row_ids { Id }
 import server/verbs { Verbs }
-import ./access
+import ./access { Repairs }
 import ./dates { WholeMinute }
 import ./devices { Ownership }
 import ./limits { Paging }
@@ -25,21 +26,31 @@ pub fn add_routes(edit router: http.Router<Text>) {
   router.read("GET /support/repairs", list_repairs)
 }
 
-type Reason = Text where not it.is_blank() and it.char_count() <= 1_000
+pub type Reason = Text where not it.is_blank() and it.char_count() <= 1_000
 data NewDate is Json { starts_at: WholeMinute, reason: Reason }
 
-type Kind = ownership | placement | main_sensor
-Kind is Row
+pub type Kind = ownership | placement | main_sensor
+pub Kind is Row
 
-data Repair is Json, Row {
-  id: Int,
+pub type Action = move | cancel | reassign | record
+pub Action is Row
+
+// Records as support's lists showed them at the time.
+type Records = json.AsText<List<json.RawJson>>
+
+// An entry in the log. A move has a record's id and two dates, and a correction has two lists.
+pub data Repair is Json, Row {
+  id: Id<Repairs>,
+  action: Action,
   kind: Kind,
-  record_id: Int,
-  old_starts_at: Moment,
-  new_starts_at: Moment,
+  record_id: Int?,
+  old_starts_at: Moment?,
+  new_starts_at: Moment?,
   reason: Text,
   made_by: Text,
   made_at: Moment,
+  before: Records?,
+  after: Records?,
 }
 
 fn list_repairs(staff: Staff<Text>, paging: Paging) -> Page<Repair> {
