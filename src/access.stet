@@ -125,7 +125,7 @@ pub type Ownerships {}
 
 Ownerships is tables.Shared {
   name = "ownership"
-  fixed = ["device_id", "household_id"]
+  fixed = ["device_id"]
 }
 
 pub fn all_devices(_: Operator) -> sql.Writable<Devices, sql.Everyone> { Devices.rows() }

@@ -3,16 +3,21 @@
 import error
 import json { Json }
 import sql
+import uuid { Uuid }
 import server/db { Tx }
 import server/http { Created, Staff }
 import server/row
 import server/verbs { Verbs }
 import ./access { Placements }
+import ./devices { Ownership }
 import ./main_sensors { MainSensor }
+import ./owners { Around, Change }
 import ./placements { Placement }
 import ./support { Action, Kind, Reason, Repair }
 
 pub fn add_routes(edit router: http.Router<Text>) {
+  router.change("POST /support/ownerships/:id/cancel", cancel_ownership)
+  router.change("POST /support/ownerships/:id/reassign", reassign_ownership)
   router.change("POST /support/placements/:id/cancel", cancel_placement)
   router.change("POST /support/main-sensors/:id/cancel", cancel_main_sensor)
 }
@@ -72,4 +77,86 @@ fn cancel_main_sensor(
   choice = error.found(tx.find<MainSensor>(rows, id))
   tx.must_change("delete from {rows} where id = {id}")
   Created(log_correction(staff, edit tx, :cancel, :main_sensor, why.reason, [choice], []))
+}
+
+// ## Ownerships
+
+fn around(staff: Staff<Text>, edit tx: Tx, held: Ownership) -> Around {
+  rows = access.all_ownerships(staff).where("device_id = {held.device_id}")
+  Around {
+    earlier: tx.one<Ownership>("select * from {rows} where ends_at = {held.starts_at}"),
+    held,
+    later: tx.one<Ownership>("select * from {rows} where starts_at = {held.ends_at}"),
+  }
+}
+
+// Logs the change, and then makes it.
+fn change_owners(
+  staff: Staff<Text>,
+  edit tx: Tx,
+  action: Action,
+  reason: Str,
+  change: Change,
+) -> Repair {
+  entry = log_correction(staff, edit tx, action, :ownership, reason, change.before, change.after)
+  rows = access.all_ownerships(staff)
+  for was in change.before {
+    pass_on_placements(staff, edit tx, entry, was, change.heir_of(was))
+    if change.after.first_where(each => each.id == was.id) is some(now) {
+      tx.must_change("""
+        update {rows} set household_id = {now.household_id}, ends_at = {now.ends_at} where id = {now.id}
+        """)
+    } else {
+      tx.must_change("delete from {rows} where id = {was.id}")
+    }
+  }
+
+  entry
+}
+
+// The heir starts no later than `was`, so it's the heir's placement that goes if they share a
+// minute.
+fn pass_on_placements(staff: Staff<Text>, edit tx: Tx, entry: Repair, was: Ownership, heir: Int?) {
+  its_own: sql.Where<Placements> = "household_id = {was.household_id} and ownership_id = {was.id}"
+  heir_id = heir else return lose_placements(staff, edit tx, entry, its_own)
+  if heir_id == was.id { return }
+
+  rows = access.all_placements(staff).where(its_own)
+  lose_placements(staff, edit tx, entry, """
+    household_id = {was.household_id} and ownership_id = {heir_id}
+      and starts_at in (select later.starts_at from {rows} later)
+    """)
+  tx.execute("update {rows} set ownership_id = {heir_id}")
+}
+
+fn cancel_ownership(
+  staff: Staff<Text>,
+  edit tx: Tx,
+  id: Int,
+  why: Cancellation,
+) -> Created<Repair> {
+  held = error.found(tx.find<Ownership>(access.all_ownerships(staff), id))
+  near = around(staff, edit tx, held)
+  seller = near.earlier
+    else fail error.conflict("Nobody owned the device before that.", code: "first_owner")
+  Created(change_owners(staff, edit tx, :cancel, why.reason, near.given_to(seller.household_id)))
+}
+
+fn same_owner() -> error.Error {
+  error.conflict("That household owned the device then.", code: "same_owner")
+}
+
+data Reassignment is Json { household_id: Uuid, reason: Reason }
+
+fn reassign_ownership(
+  staff: Staff<Text>,
+  edit tx: Tx,
+  id: Int,
+  new: Reassignment,
+) -> Created<Repair> {
+  held = error.found(tx.find<Ownership>(access.all_ownerships(staff), id))
+  devices.check_is_household(edit tx, new.household_id)
+  if new.household_id == held.household_id { fail same_owner() }
+  change = around(staff, edit tx, held).given_to(new.household_id)
+  Created(change_owners(staff, edit tx, :reassign, new.reason, change))
 }

@@ -1,8 +1,8 @@
 import keys
 import server/scenarios { Reply }
 import ./scene {
-  Account, add_device, add_household, add_room, add_support, at, cancel, designate, history, place,
-  repair, with_server,
+  Account, add_device, add_household, add_room, add_support, at, cancel, designate, history,
+  ownership, place, reassign, repair, sell, with_server,
 }
 
 with scenarios
@@ -114,5 +114,133 @@ test "cancelled placements and main sensors leave room in their quotas" {
     _ = (cancel(sam, "placements/{placement}"), cancel(sam, "main-sensors/{choice}"))
     expect place(ann, device, none, "02:00").status() == 201
     expect designate(ann, nursery, none, "02:00").status() == 201
+  })
+}
+
+// Returns each of the household's ownerships, as in "00:00-01:00", or "01:00-" for a present one.
+fn owned(home: Account) -> List<Text> {
+  listed = home.client.get("/devices")
+  List.filled_by(listed.int_at("items.size"), i => {
+    end = listed.json_at("items.{i}.ends_at")
+    "{listed.text_at("items.{i}.starts_at")[11..16]}-{if end == "null" { "" } else { end[12..17] }}"
+  })
+}
+
+fn ownerships(staff: Account, device: Account) -> Text {
+  staff.client.get("/support/devices/{device.id}/ownerships").json_at("items")
+}
+
+fn never_owned(home: Account, device: Account) -> Bool {
+  owned(home).is_empty()
+    and ["readings", "placements"].all(
+      list => home.client.get("/devices/{device.id}/{list}").status() == 404
+    )
+}
+
+test "cancelling a sale gives its time back to the seller" {
+  with_server(() => {
+    Start { ann, sam, device, nursery } = start()
+    bob = add_household("bob")
+    study = add_room(bob, "Study")
+    _ = (sell(ann, device, bob, "00:30"), place(bob, device, study, "00:30"))
+    _ = designate(bob, study, device.id, "00:30")
+    expect (count(bob, device, "readings"), minutes(ann, nursery)) == (9, 25)
+
+    (sale, before) = (ownership(sam, device, 1), ownerships(sam, device))
+    entry = cancel(sam, sale)
+    expect count(ann, device, "readings") == 12
+    expect (minutes(ann, nursery), average(ann, nursery)) == (115, "18.09")
+    expect never_owned(bob, device) and minutes(bob, study) == 0
+    expect bob.client.get("/rooms/{study}/main-sensors").int_at("items.size") == 1
+
+    expect (entry.status(), entry.text_at("action"), entry.text_at("kind"))
+      == (201, "cancel", "ownership")
+    expect (entry.json_at("before"), entry.json_at("after")) == (before, ownerships(sam, device))
+    expect (entry.int_at("after.size"), entry.text_at("after.0.household_id")) == (1, ann.id)
+    expect entry.json_at("after.0.ends_at") == "null"
+
+    for reply in [cancel(sam, sale), reassign(sam, sale, bob), repair(sam, sale, "00:40")] {
+      expect reply.status() == 404
+    }
+
+    first = cancel(sam, ownership(sam, device, 0))
+    expect (first.status(), first.text_at("code")) == (409, "first_owner")
+    expect log(sam).json_at("items") == "[{entry.body}]"
+    expect sell(ann, device, bob, "00:30").status() == 201
+    expect count(bob, device, "placements") == 0
+  })
+}
+
+test "a reassigned ownership loses its placements for good" {
+  with_server(() => {
+    Start { ann, sam, device, .. } = start()
+    (bob, cat) = (add_household("bob"), add_household("cat"))
+    (study, hall) = (add_room(bob, "Study"), add_room(cat, "Hall"))
+    _ = sell(ann, device, bob, "01:00")
+    lost = place(bob, device, study, "01:00").int_at("id")
+
+    (sale, before) = (ownership(sam, device, 1), ownerships(sam, device))
+    entry = reassign(sam, sale, cat)
+    expect (entry.status(), entry.text_at("action")) == (201, "reassign")
+    expect (entry.int_at("before.size"), entry.int_at("after.size")) == (1, 1)
+    expect before.ends_with("{entry.json_at("before.0")}]")
+    expect ownerships(sam, device).ends_with("{entry.json_at("after.0")}]")
+    expect count(ann, device, "readings") == 6 and never_owned(bob, device)
+    expect (count(cat, device, "readings"), count(cat, device, "placements")) == (6, 0)
+    _ = place(cat, device, hall, "01:00")
+    expect (minutes(cat, hall), average(cat, hall)) == (55, "16.00")
+
+    expect reassign(sam, sale, bob).status() == 201
+    expect (count(bob, device, "readings"), count(bob, device, "placements")) == (6, 0)
+    expect (minutes(bob, study), minutes(cat, hall)) == (0, 0)
+    expect repair(sam, "placements/{lost}", "01:10").status() == 404
+  })
+}
+
+test "when a device was handed back, cancelling the sale joins the seller's two ownerships" {
+  with_server(() => {
+    Start { ann, sam, device, nursery } = start()
+    (bob, garage) = (add_household("bob"), add_room(ann, "Garage"))
+    _ = (sell(ann, device, bob, "00:30"), sell(bob, device, ann, "01:00"))
+    _ = place(ann, device, garage, "01:30")
+    before = ownerships(sam, device)
+    expect cancel(sam, ownership(sam, device, 1)).json_at("before") == before
+    expect owned(ann) == ["00:00-"] and count(ann, device, "placements") == 2
+    expect (minutes(ann, nursery), average(ann, nursery), minutes(ann, garage)) == (85, "18.82", 25)
+  })
+}
+
+test "where joined ownerships have a placement for one minute, the later one's stays" {
+  with_server(() => {
+    Start { ann, sam, device, nursery } = start()
+    (bob, garage, attic) = (add_household("bob"), add_room(ann, "Garage"), add_room(ann, "Attic"))
+    _ = place(ann, device, garage, "01:30")
+    _ = (sell(ann, device, bob, "00:30"), sell(bob, device, ann, "01:00"))
+    kept = place(ann, device, attic, "01:30").int_at("id")
+    expect cancel(sam, ownership(sam, device, 1)).status() == 201
+    listed = ann.client.get("/devices/{device.id}/placements")
+    expect (listed.int_at("items.size"), listed.int_at("items.1.id")) == (2, kept)
+    expect [nursery, attic, garage].map(room => minutes(ann, room)) == [85, 25, 0]
+  })
+}
+
+test "any ownership can be reassigned, and joins the household's next" {
+  with_server(() => {
+    Start { ann, sam, device, nursery } = start()
+    (bob, cat, dan) = (add_household("bob"), add_household("cat"), add_household("dan"))
+    hall = add_room(cat, "Hall")
+    _ = (sell(ann, device, bob, "00:30"), sell(bob, device, cat, "01:00"))
+    _ = place(cat, device, hall, "01:00")
+
+    sale = ownership(sam, device, 1)
+    expect reassign(sam, sale, cat).status() == 201
+    expect owned(cat) == ["00:30-"]
+    expect (count(cat, device, "readings"), minutes(cat, hall)) == (9, 55)
+    again = reassign(sam, sale, cat)
+    expect (again.status(), again.text_at("code")) == (409, "same_owner")
+
+    expect reassign(sam, ownership(sam, device, 0), dan).status() == 201
+    expect count(dan, device, "readings") == 3
+    expect never_owned(ann, device) and minutes(ann, nursery) == 0
   })
 }

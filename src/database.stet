@@ -271,6 +271,13 @@ pub Migrations is db.Schema {
       "repair",
       """
         new.action = 'move' or case new.kind
+          when 'ownership' then not exists (
+            select 1 from json_to_recordset(new.after)
+              as made (id bigint, household_id uuid, starts_at timestamptz, ends_at timestamptz)
+            where not exists (
+              select 1 from ownership
+              where id = made.id and (household_id, starts_at, ends_at)
+                is not distinct from (made.household_id, made.starts_at, made.ends_at)))
           when 'placement' then not exists (
             select 1 from json_to_recordset(new.before) as was (id bigint), placement
             where placement.id = was.id)
@@ -305,5 +312,60 @@ pub Migrations is db.Schema {
         """,
     ),
     db_rules.drop("main_sensor_is_kept"),
+    db_rules.on_delete(
+      "ownership_loss_is_logged",
+      "ownership",
+      """
+        exists (
+          select 1 from repair, json_to_recordset(repair.before)
+            as was (id bigint, household_id uuid, starts_at timestamptz, ends_at timestamptz)
+          where repair.id = (select max(id) from repair) and repair.kind = 'ownership'
+            and (was.id, was.household_id, was.starts_at, was.ends_at)
+              is not distinct from (old.id, old.household_id, old.starts_at, old.ends_at))
+        """,
+    ),
+    db_rules.drop("ownership_is_kept"),
+    // A sale sets the seller's end, and a repair of the buyer's start moves it. Any other change to
+    // the end, and any to the owner, is a correction.
+    db_rules.on_update(
+      "ownership_change_is_logged",
+      "ownership",
+      """
+        (new.id, new.device_id) = (old.id, old.device_id) and (
+          new.household_id = old.household_id and (
+            old.ends_at is null or new.ends_at = old.ends_at or exists (
+              select 1 from ownership bought, repair
+              where bought.device_id = new.device_id and bought.starts_at = new.ends_at
+                and repair.kind = 'ownership' and repair.record_id = bought.id
+                and repair.old_starts_at = old.ends_at and repair.new_starts_at = new.ends_at))
+          or exists (
+            select 1 from repair,
+              json_to_recordset(repair.before) as was (id bigint, household_id uuid, ends_at timestamptz),
+              json_to_recordset(repair.after) as made (id bigint, household_id uuid, ends_at timestamptz)
+            where repair.id = (select max(id) from repair) and repair.kind = 'ownership'
+              and (was.id, was.household_id, was.ends_at)
+                is not distinct from (old.id, old.household_id, old.ends_at)
+              and (made.id, made.household_id, made.ends_at)
+                is not distinct from (new.id, new.household_id, new.ends_at)))
+        """,
+    ),
+    db_rules.drop("ownership_end_is_logged"),
+    db_rules.drop("ownership_is_the_same"),
+    // Nobody inherits a placement. It only changes ownership when two of its household's are
+    // joined.
+    db_rules.on_update(
+      "placement_stays_with_its_owner",
+      "placement",
+      """
+        (new.id, new.household_id) = (old.id, old.household_id) and (
+          new.ownership_id = old.ownership_id or exists (
+            select 1 from repair,
+              json_to_recordset(repair.before) as was (id bigint),
+              json_to_recordset(repair.after) as made (id bigint)
+            where repair.id = (select max(id) from repair) and repair.kind = 'ownership'
+              and was.id = old.ownership_id and made.id = new.ownership_id))
+        """,
+    ),
+    db_rules.drop("placement_is_the_same"),
   ]
 }

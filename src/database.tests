@@ -65,19 +65,19 @@ test "a sale's date can't be changed by putting in an owner, or by replacing a r
       insert into ownership (device_id, household_id, starts_at, ends_at)
       select device_id, household_id, '2027-03-01T04:00Z', starts_at from ownership where id = 2
       """)
-      == "ownership_end_is_logged"
+      == "ownership_change_is_logged"
     expect refusal("delete from placement") == "placement_loss_is_logged"
     expect refusal("delete from main_sensor") == "main_sensor_loss_is_logged"
-    expect refusal("update placement set id = 1") == "placement_is_the_same"
+    expect refusal("update placement set id = 1") == "placement_stays_with_its_owner"
     expect refusal("update main_sensor set room_id = (select id from room where name = 'Shed')")
       == "main_sensor_is_the_same"
     expect refusal(
       "update ownership set household_id = (select id from account where name = 'ann')"
-    ) == "ownership_is_the_same"
+    ) == "ownership_change_is_logged"
 
     _ = scene.add_device(scene.add_household("cy"), "T-2")
     expect refusal("delete from ownership where id = (select max(id) from ownership)")
-      == "ownership_is_kept"
+      == "ownership_loss_is_logged"
   })
 }
 
@@ -201,5 +201,34 @@ test "a placement or a main sensor is only deleted along with an entry that keep
     expect scene.cancel(sam, records[0]).status() == 201
     expect refusal("update lost_placement set room_id = null") == "lost_placement_is_final"
     expect refusal("delete from lost_placement") == "lost_placement_is_kept"
+  })
+}
+
+test "an owner only changes as the latest entry says, and takes over nobody's placements" {
+  with_server(() => {
+    (sam, _) = record_dates()
+    (cy, di) = (scene.add_household("cy"), scene.add_household("di"))
+    for home in [cy, di, cy] {
+      expect scene.reassign(sam, "ownerships/2", home).status() == 201
+    }
+
+    expect refusal("""
+      update ownership set household_id = (select id from account where name = 'di') where id = 2
+      """)
+      == "ownership_change_is_logged"
+    expect refusal("""
+      insert into repair (action, kind, reason, made_by, before, after)
+      select action, kind, reason, made_by, after, before from repair order by id desc limit 1
+      """)
+      == "correction_was_made"
+    expect refusal("""
+      update placement set room_id = null, ownership_id = 2,
+        household_id = (select id from account where name = 'cy')
+      """)
+      == "placement_stays_with_its_owner"
+
+    expect scene.place(cy, scene.add_device(cy, "T-2"), none, "06:00").status() == 201
+    expect refusal("update placement set ownership_id = 2 where ownership_id = 3")
+      == "placement_stays_with_its_owner"
   })
 }

@@ -61,7 +61,7 @@ pub fn ownership_at(home: Household, edit tx: Tx, device_id: Uuid, at: Moment) -
     else fail not_owned_then()
 }
 
-fn check_is_household(edit tx: Tx, id: Uuid) {
+pub fn check_is_household(edit tx: Tx, id: Uuid) {
   if not access.is_household(edit tx, id) {
     fail error.bad_request("There's no such household.", code: "unknown_household")
   }

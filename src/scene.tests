@@ -110,3 +110,13 @@ pub fn repair(staff: Account, record: Str, time: Str) -> Reply {
 pub fn cancel(staff: Account, record: Str) -> Reply {
   staff.client.post("/support/{record}/cancel", `{"reason":"a mistake"}`)
 }
+
+pub fn reassign(staff: Account, record: Str, home: Account) -> Reply {
+  body = json.object().put("household_id", home.id).put("reason", "wrong buyer").finish()
+  staff.client.post("/support/{record}/reassign", body)
+}
+
+// Returns the path of a device's nth ownership.
+pub fn ownership(staff: Account, device: Account, n: Int) -> Text {
+  "ownerships/{staff.client.get("/support/devices/{device.id}/ownerships").int_at("items.{n}.id")}"
+}

@@ -2,17 +2,12 @@ import keys
 import tasks
 import server/scenarios
 import ./scene {
-  Account, add_device, add_household, add_room, add_support, at, history, place, repair,
+  Account, add_device, add_household, add_room, add_support, at, history, ownership, place, repair,
   with_server,
 }
 
 with scenarios
 with Keys, keys.KeyChecks = scene.fake_keys()
-
-// Returns the path of a device's nth ownership.
-fn ownership(staff: Account, device: Account, n: Int) -> Text {
-  "ownerships/{staff.client.get("/support/devices/{device.id}/ownerships").int_at("items.{n}.id")}"
-}
 
 test "repairing a sale's date moves readings between the two households, and can be undone" {
   with_server(() => {
