@@ -5,10 +5,12 @@ import json { Json }
 import sql
 import uuid { Uuid }
 import server/db { Tx }
+import server/db_group
 import server/http { Created, Staff }
 import server/row
 import server/verbs { Verbs }
 import ./access { Placements }
+import ./dates { WholeMinute }
 import ./devices { Ownership }
 import ./main_sensors { MainSensor }
 import ./owners { Around, Change }
@@ -18,6 +20,7 @@ import ./support { Action, Kind, Reason, Repair }
 pub fn add_routes(edit router: http.Router<Text>) {
   router.change("POST /support/ownerships/:id/cancel", cancel_ownership)
   router.change("POST /support/ownerships/:id/reassign", reassign_ownership)
+  router.change("POST /support/devices/:device_id/transfers", record_sale)
   router.change("POST /support/placements/:id/cancel", cancel_placement)
   router.change("POST /support/main-sensors/:id/cancel", cancel_main_sensor)
 }
@@ -100,6 +103,8 @@ fn change_owners(
 ) -> Repair {
   entry = log_correction(staff, edit tx, action, :ownership, reason, change.before, change.after)
   rows = access.all_ownerships(staff)
+  added = change.after.filter(each => not change.before.any(was => was.id == each.id))
+  _ = tx.insert_all(rows, added)
   for was in change.before {
     pass_on_placements(staff, edit tx, entry, was, change.heir_of(was))
     if change.after.first_where(each => each.id == was.id) is some(now) {
@@ -159,4 +164,30 @@ fn reassign_ownership(
   if new.household_id == held.household_id { fail same_owner() }
   change = around(staff, edit tx, held).given_to(new.household_id)
   Created(change_owners(staff, edit tx, :reassign, new.reason, change))
+}
+
+data MissedSale is Json { household_id: Uuid, starts_at: WholeMinute, reason: Reason }
+
+fn record_sale(
+  staff: Staff<Text>,
+  edit tx: Tx,
+  device_id: Uuid,
+  new: MissedSale,
+) -> Created<Repair> {
+  _ = error.found(
+    tx.one<Uuid>("select id from {access.known_devices(staff)} where id = {device_id}")
+  )
+  dates.check_has_happened(new.starts_at, Clock.now())
+  devices.check_is_household(edit tx, new.household_id)
+  held = tx.one<Ownership>("""
+    select * from {access.all_ownerships(staff)}
+    where device_id = {device_id} and starts_at <= {new.starts_at} order by starts_at desc limit 1
+    """)
+    else fail error.conflict("That's before the device's first owner.", code: "out_of_order")
+  if held.starts_at == new.starts_at { fail support.minute_taken() }
+  if held.household_id == new.household_id { fail same_owner() }
+
+  id = db_group.next_id(edit tx, "ownership (id)")
+  change = around(staff, edit tx, held).sold_to(new.household_id, new.starts_at, id)
+  Created(change_owners(staff, edit tx, :record, new.reason, change))
 }

@@ -244,3 +244,112 @@ test "any ownership can be reassigned, and joins the household's next" {
     expect never_owned(ann, device) and minutes(ann, nursery) == 0
   })
 }
+
+fn refusal(reply: Reply) -> Text { "{reply.status()} {reply.text_at("code")}" }
+
+test "a missed sale can be recorded between two others" {
+  with_server(() => {
+    Start { ann, sam, device, nursery } = start()
+    (bob, cat) = (add_household("bob"), add_household("cat"))
+    _ = sell(ann, device, cat, "01:30")
+    entry = scene.record_sale(sam, device, bob, at("00:30"))
+    expect (entry.status(), entry.text_at("action")) == (201, "record")
+    expect [ann, bob, cat].map(home => count(home, device, "readings")) == [3, 6, 3]
+    expect minutes(ann, nursery) == 25 and count(bob, device, "placements") == 0
+    expect (entry.int_at("before.size"), entry.text_at("before.0.ends_at")) == (1, at("01:30"))
+    expect ownerships(sam, device)
+      .starts_with("[{entry.json_at("after.0")},{entry.json_at("after.1")},")
+
+    for (buyer, starts_at, expected) in [
+      (bob, "2027-02-28T23:00:00Z", "409 out_of_order"),
+      (bob, "2027-03-01T00:30:00Z", "409 minute_taken"),
+      (ann, "2027-03-01T00:00:00Z", "409 minute_taken"),
+      (bob, "2027-03-01T00:40:00Z", "409 same_owner"),
+      (bob, "2027-03-01T09:02:00Z", "400 in_future"),
+      (sam, "2027-03-01T00:40:00Z", "400 unknown_household"),
+    ] {
+      expect refusal(scene.record_sale(sam, device, buyer, starts_at)) == expected
+    }
+
+    for starts_at in ["1999-12-31T23:59:00Z", "2027-03-01T00:40:30Z"] {
+      expect scene.record_sale(sam, device, cat, starts_at).text_at("field") == "starts_at"
+    }
+
+    expect scene.record_sale(sam, ann, bob, at("00:40")).status() == 404  // She isn't a device.
+    expect log(sam).json_at("items") == "[{entry.body}]"
+  })
+}
+
+test "a missed sale joins its buyer's next ownership, or lasts until they sell" {
+  with_server(() => {
+    Start { ann, sam, device, .. } = start()
+    (bob, cat) = (add_household("bob"), add_household("cat"))
+    study = add_room(bob, "Study")
+    _ = (sell(ann, device, bob, "01:00"), place(bob, device, study, "01:00"))
+    before = ownerships(sam, device)
+    entry = scene.record_sale(sam, device, bob, at("00:30"))
+    expect (entry.json_at("before"), entry.json_at("after")) == (before, ownerships(sam, device))
+    expect owned(bob) == ["00:30-"] and minutes(bob, study) == 55
+
+    expect scene.record_sale(sam, device, cat, at("01:30")).status() == 201
+    expect (owned(bob), owned(cat), minutes(bob, study)) == (["00:30-01:30"], ["01:30-"], 25)
+    expect sell(bob, device, ann, "03:00").text_at("code") == "not_owner"
+    expect sell(cat, device, ann, "03:00").status() == 201
+  })
+}
+
+test "only staff correct a record, with a reason, and a repeat under one key is logged once" {
+  with_server(() => {
+    Start { ann, sam, device, nursery } = start()
+    (bob, cat) = (add_household("bob"), add_household("cat"))
+    _ = sell(ann, device, bob, "01:00")
+    sale = ownership(sam, device, 1)
+    to_cat = json.object().put("household_id", cat.id)
+    corrections = [
+      ("placements/{place(ann, device, none, "00:10").int_at("id")}/cancel", json.object()),
+      ("main-sensors/{designate(ann, nursery, none, "00:10").int_at("id")}/cancel", json.object()),
+      ("{sale}/reassign", to_cat),
+      ("{sale}/cancel", json.object()),
+      ("devices/{device.id}/transfers", to_cat.put("starts_at", at("00:30"))),
+    ]
+    before = ownerships(sam, device)
+    for (path, fields) in corrections {
+      for caller in [ann, bob, device] {
+        expect caller.client.post("/support/{path}", fields.put("reason", "mine").finish()).status()
+          == 403
+      }
+
+      for body in [
+        fields.finish(),
+        fields.put("reason", "").finish(),
+        fields.put("reason", " ").finish(),
+      ] {
+        reply = sam.client.post("/support/{path}", body)
+        expect (reply.status(), reply.text_at("field")) == (400, "reason")
+      }
+    }
+
+    for other in [sam, device] {
+      expect refusal(reassign(sam, sale, other)) == "400 unknown_household"
+    }
+
+    for list in ["ownerships", "placements", "main-sensors"] {
+      expect cancel(sam, "{list}/99").status() == 404
+    }
+
+    expect log(sam).int_at("items.size") == 0 and ownerships(sam, device) == before
+
+    for (path, fields) in corrections {
+      (client, body) = (
+        scene.operator().with_header("idempotency-key", path),
+        fields.put("reason", "why").finish(),
+      )
+      entry = client.post("/support/{path}", body)
+      expect (entry.status(), entry.text_at("made_by"), entry.text_at("reason"))
+        == (201, "operator", "why")
+      expect client.post("/support/{path}", body).body == entry.body
+    }
+
+    expect log(sam).int_at("items.size") == 5
+  })
+}

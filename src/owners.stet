@@ -21,6 +21,23 @@ pub fn Around.given_to(self, household_id: Uuid) -> Change {
   Change { before, after: [joined] }
 }
 
+// Gives the held time from `at` on to this buyer, as a new ownership that has this id.
+pub fn Around.sold_to(self, buyer_id: Uuid, at: Moment, id: Int) -> Change {
+  require @held.starts_at < at and @held.covers(at) and buyer_id != @held.household_id
+
+  var before: List<Ownership> = [@held]
+  if @later is some(later) and later.household_id == buyer_id { before.push(later) }
+  bought = Ownership {
+    id,
+    device_id: @held.device_id,
+    household_id: buyer_id,
+    starts_at: at,
+    ends_at: before[before.size - 1].ends_at,
+  }
+
+  Change { before, after: [Ownership { ..@held, ends_at: at }, bought] }
+}
+
 // Returns the id of the ownership that has this one's placements afterward, or none if they're
 // lost.
 pub fn Change.heir_of(self, was: Ownership) -> Int? {

@@ -120,3 +120,12 @@ pub fn reassign(staff: Account, record: Str, home: Account) -> Reply {
 pub fn ownership(staff: Account, device: Account, n: Int) -> Text {
   "ownerships/{staff.client.get("/support/devices/{device.id}/ownerships").int_at("items.{n}.id")}"
 }
+
+pub fn record_sale(staff: Account, device: Account, buyer: Account, starts_at: Str) -> Reply {
+  body = json.object()
+    .put("household_id", buyer.id)
+    .put("starts_at", starts_at)
+    .put("reason", "never recorded")
+    .finish()
+  staff.client.post("/support/devices/{device.id}/transfers", body)
+}

@@ -107,7 +107,7 @@ fn repair_ownership(staff: Staff<Text>, edit tx: Tx, id: Int, new: NewDate) -> O
 // ## Placements and main sensors
 // Each may move past the others, since it simply lasts until whichever is next.
 
-fn minute_taken() -> error.Error {
+pub fn minute_taken() -> error.Error {
   error.conflict("Another one starts in that minute.", code: "minute_taken")
 }
 
