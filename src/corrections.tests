@@ -353,3 +353,38 @@ test "only staff correct a record, with a reason, and a repeat under one key is 
     expect log(sam).int_at("items.size") == 5
   })
 }
+
+test "joined ownerships may pass the quota of placements, and one can still be replaced" {
+  with_server(() => {
+    Start { ann, sam, device, nursery } = start()
+    bob = add_household("bob")
+    _ = (sell(ann, device, bob, "00:30"), sell(bob, device, ann, "01:00"))
+    scene.run_sql("""
+      insert into placement (household_id, ownership_id, starts_at)
+      select household_id, id, starts_at - n * interval '1 minute'
+      from ownership, generate_series(1, 9999) n where id = 1
+      """)
+    _ = place(ann, device, none, "01:30")
+    expect cancel(sam, ownership(sam, device, 1)).status() == 201
+    expect place(ann, device, none, "01:40").text_at("code") == "quota_reached"
+    expect place(ann, device, nursery, "01:30").status() == 201
+  })
+}
+
+test "the quota of sales doesn't refuse a missed one, or count one that's cancelled" {
+  with_server(() => {
+    Start { ann, sam, device, .. } = start()
+    homes = [ann, add_household("bob")]
+    for n in 1..=200 {
+      _ = sell(homes[(n + 1) % 2], device, homes[n % 2], "0{n / 60}:{(n % 60).zero_pad(2)}")
+    }
+
+    expect sell(ann, device, homes[1], "04:00").text_at("code") == "quota_reached"
+    missed = scene.record_sale(sam, device, homes[1], at("04:00")).int_at("after.1.id")
+    for record in ["ownerships/{missed}", "ownerships/2"] {
+      expect cancel(sam, record).status() == 201
+    }
+
+    expect sell(ann, device, homes[1], "04:00").status() == 201
+  })
+}

@@ -33,11 +33,13 @@ fn place(home: Household, edit tx: Tx, device_id: Uuid, new: NewPlacement) -> Cr
   if room_id is some(id) { _ = rooms.find(home, edit tx, id) }
 
   placements = access.own_placements(home)
-  used = row.required(tx.one<Int>("""
-    select count(*) from {placements}
-    where ownership_id = {ownership.id} and starts_at <> {new.starts_at}
-    """))
-  limits.check_quota(used, limits.placements_per_ownership)
+
+  // Joined ownerships can be over the quota, so a replacement isn't counted at all.
+  used = tx.one<Int>("""
+    select count(*) from {placements} where ownership_id = {ownership.id}
+    having count(*) filter (where starts_at = {new.starts_at}) = 0
+    """)
+  if used is some(count) { limits.check_quota(count, limits.placements_per_ownership) }
   Created(row.required(tx.execute_one<Placement>("""
     insert into {placements} (ownership_id, room_id, starts_at)
     values ({ownership.id}, {room_id}, {new.starts_at})
