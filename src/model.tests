@@ -11,8 +11,10 @@ import ./scene { Account, at, with_server }
 with scenarios
 with Keys, keys.KeyChecks = scene.fake_keys()
 
-// There are two households with two rooms each, and two devices.
+// There are three households with two rooms each, and two devices. The third household only gets a
+// device by a correction.
 type Which = Int where 0 <= it <= 1
+type Home = Int where 0 <= it <= 2
 type When = Int where 0 <= it < 12
 const minutes = 16
 const lifetimes = [3, 5]
@@ -29,12 +31,23 @@ type Action =
 
 type Actions = List<Action> where it.size <= 24
 
-// A sale's id on the server is one more than its position.
-data Sale { device: Int, buyer: Int, minute: Int }
+type Correction =
+  | cancel_sale(pick: When)
+  | reassign(pick: When, home: Home)
+  | record_sale(device: Which, home: Home, minute: When)
+  | cancel_move(pick: When)
+  | cancel_choice(pick: When)
+
+type Rounds = List<(Action, Correction)> where it.size <= 16
+
+// Sales are in order of device and then time, and a move has its sale's id.
+data Sale { id: Int, device: Int, buyer: Int, minute: Int }
 data Move { id: Int, sale: Int, room: Int?, minute: Int }
 data Choice { id: Int, home: Int, room: Int, device: Int?, minute: Int }
 data Taken { device: Int, second: Int, celsius: Int }
 data Repair { kind: Text, id: Int, was: Int, minute: Int }
+data Corrected { action: Text, kind: Text, before: List<Text>, after: List<Text> }
+type Entry = moved(Repair) | corrected(Corrected)
 
 // What a room's history shows for a minute that isn't unknown.
 data Source { celsius: Int, device: Int, is_main: Bool }
@@ -44,15 +57,26 @@ data Model {
   moves: List<Move> = [],
   choices: List<Choice> = [],
   readings: List<Taken> = [],
-  repairs: List<Repair> = [],
+  log: List<Entry> = [],
+  last_sale_id: Int = 2,
+}
+
+fn Model.sale(self, id: Int) -> Sale {
+  @sales.first_where(sale => sale.id == id) else panic("a move goes with its sale")
 }
 
 fn Model.sale_at(self, device: Int, minute: Int) -> Int? {
-  @sales.find_last_where(sale => sale.device == device and sale.minute <= minute)
+  @sales.last_where(sale => sale.device == device and sale.minute <= minute)?.id
 }
 
 fn Model.owner_at(self, device: Int, minute: Int) -> Int? {
-  @sale_at(device, minute).map(sale => @sales[sale].buyer)
+  @sale_at(device, minute).map(id => @sale(id).buyer)
+}
+
+fn Model.add_sale(edit self, device: Int, buyer: Int, minute: Int) {
+  @last_sale_id += 1
+  @sales.push(Sale { id: @last_sale_id, device, buyer, minute })
+  @sales.sort_by(sale => (sale.device, sale.minute))
 }
 
 fn Model.move_at(self, device: Int, minute: Int) -> Move? {
@@ -67,7 +91,7 @@ fn Model.source(self, home: Int, room: Int, minute: Int) -> Source? {
   for reading in @readings {
     taken = reading.second / 60
     move = @move_at(reading.device, taken) else continue
-    sale = @sales[move.sale]
+    sale = @sale(move.sale)
     if sale.buyer != home or move.room != some(room) { continue }
     if not (taken <= minute < taken + lifetimes[reading.device]) { continue }
     if @move_at(reading.device, minute) != some(move) { continue }
@@ -121,7 +145,7 @@ fn Model.act(edit self, world: World, action: Action) {
     }
     :place(device, room, minute) => {
       sale = @sale_at(device, minute) else return
-      home = @sales[sale].buyer
+      home = @sale(sale).buyer
       room_id = room.map(which => world.rooms[home][which])
       id = scene.place(world.homes[home], world.devices[device], room_id, clock(minute))
         .int_at("id")
@@ -130,7 +154,7 @@ fn Model.act(edit self, world: World, action: Action) {
     }
     :sell(device, minute) => {
       last = @sales.last_where(sale => sale.device == device) else panic("each has an owner")
-      buyer = 1 - last.buyer
+      buyer = if last.buyer == 0 { 1 } else { 0 }
       reply = scene.sell(
         world.homes[last.buyer],
         world.devices[device],
@@ -138,7 +162,7 @@ fn Model.act(edit self, world: World, action: Action) {
         clock(minute),
       )
       expect reply.status() == if minute > last.minute { 201 } else { 409 }
-      if reply.status() == 201 { @sales.push(Sale { device, buyer, minute }) }
+      if reply.status() == 201 { @add_sale(device, buyer, minute) }
     }
     :designate(home, room, device, minute) => {
       id = device.map(which => copy world.devices[which].id)
@@ -155,37 +179,33 @@ fn Model.act(edit self, world: World, action: Action) {
     }
     :repair_sale(pick, minute) => {
       index = pick % @sales.size
-      device = @sales[index].device
+      (id, device) = (@sales[index].id, @sales[index].device)
       fits = @sales[..index].all(sale => sale.device != device or sale.minute < minute)
         and @sales[index + 1..].all(sale => sale.device != device or sale.minute > minute)
-      reply = scene.repair(world.staff, "ownerships/{index + 1}", clock(minute))
+      reply = scene.repair(world.staff, "ownerships/{id}", clock(minute))
       expect reply.status() == if fits { 200 } else { 409 }
       if fits {
-        @repairs.push(Repair {
-          kind: "ownership",
-          id: index + 1,
-          was: @sales[index].minute,
-          minute,
-        })
-
+        @log.push(:moved(Repair { kind: "ownership", id, was: @sales[index].minute, minute }))
         @sales[index].minute = minute
       }
     }
     :repair_move(pick, minute) => {
+      if @moves.is_empty() { return }
       index = pick % @moves.size
       move = @moves[index]
-      fits = @sale_at(@sales[move.sale].device, minute) == some(move.sale)
+      fits = @sale_at(@sale(move.sale).device, minute) == some(move.sale)
         and not @moves.any(
           other => other != move and (other.sale, other.minute) == (move.sale, minute)
         )
       reply = scene.repair(world.staff, "placements/{move.id}", clock(minute))
       expect reply.status() == if fits { 200 } else { 409 }
       if fits {
-        @repairs.push(Repair { kind: "placement", id: move.id, was: move.minute, minute })
+        @log.push(:moved(Repair { kind: "placement", id: move.id, was: move.minute, minute }))
         @moves[index].minute = minute
       }
     }
     :repair_choice(pick, minute) => {
+      if @choices.is_empty() { return }
       index = pick % @choices.size
       choice = @choices[index]
       is_taken = @choices.any(other => {
@@ -198,10 +218,123 @@ fn Model.act(edit self, world: World, action: Action) {
       reply = scene.repair(world.staff, "main-sensors/{choice.id}", clock(minute))
       expect reply.status() == if fits { 200 } else { 409 }
       if fits {
-        @repairs.push(Repair { kind: "main_sensor", id: choice.id, was: choice.minute, minute })
+        @log.push(:moved(Repair { kind: "main_sensor", id: choice.id, was: choice.minute, minute }))
         @choices[index].minute = minute
       }
     }
+  }
+}
+
+// Two ownerships in a row by one household become one, and the later one's placements prevail.
+fn Model.join_sales(edit self) {
+  for i in reverse 1..@sales.size {
+    (earlier, later) = (@sales[i - 1], @sales[i])
+    if (earlier.device, earlier.buyer) != (later.device, later.buyer) { continue }
+    taken = @moves.filter(move => move.sale == later.id).map(move => move.minute)
+    @moves.retain(move => not (move.sale == earlier.id and taken.has(move.minute)))
+    for edit move in @moves {
+      if move.sale == later.id { move.sale = earlier.id }
+    }
+
+    _ = @sales.remove(i)
+  }
+}
+
+// Returns the status and the code of a refusal.
+fn outcome(reply: Reply) -> Text {
+  if reply.status() == 201 { "made" } else { "{reply.status()} {reply.text_at("code")}" }
+}
+
+// Returns the entry's action and kind, or none if the correction is refused.
+fn Model.amend(edit self, world: World, correction: Correction) -> (Text, Text)? {
+  match correction {
+    :cancel_sale(pick) => {
+      index = pick % @sales.size
+      sale = @sales[index]
+      is_first = @sale_at(sale.device, sale.minute - 1) is none
+      expect outcome(scene.cancel(world.staff, "ownerships/{sale.id}"))
+        == if is_first { "409 first_owner" } else { "made" }
+      if is_first { return none }
+      @moves.retain(move => move.sale != sale.id)
+      _ = @sales.remove(index)
+      ("cancel", "ownership")
+    }
+    :reassign(pick, home) => {
+      index = pick % @sales.size
+      sale = @sales[index]
+      expect outcome(scene.reassign(world.staff, "ownerships/{sale.id}", world.homes[home]))
+        == if sale.buyer == home { "409 same_owner" } else { "made" }
+      if sale.buyer == home { return none }
+      @moves.retain(move => move.sale != sale.id)
+      @sales[index].buyer = home
+      ("reassign", "ownership")
+    }
+    :record_sale(device, home, minute) => {
+      expected = match @owner_at(device, minute) {
+        none => "409 out_of_order"
+        some(_) if @sale_at(device, minute) != @sale_at(device, minute - 1) => "409 minute_taken"
+        some(owner) => if owner == home { "409 same_owner" } else { "made" }
+      }
+
+      expect outcome(
+        scene.record_sale(world.staff, world.devices[device], world.homes[home], moment(minute))
+      ) == expected
+      if expected != "made" { return none }
+      @add_sale(device, home, minute)
+      ("record", "ownership")
+    }
+    :cancel_move(pick) => {
+      if @moves.is_empty() { return none }
+      move = @moves.remove(pick % @moves.size)
+      expect outcome(scene.cancel(world.staff, "placements/{move.id}")) == "made"
+      ("cancel", "placement")
+    }
+    :cancel_choice(pick) => {
+      if @choices.is_empty() { return none }
+      choice = @choices.remove(pick % @choices.size)
+      expect outcome(scene.cancel(world.staff, "main-sensors/{choice.id}")) == "made"
+      ("cancel", "main_sensor")
+    }
+  }
+}
+
+// Its entry has the records of its kind that were there before and aren't now, and the reverse.
+fn Model.correct(edit self, world: World, correction: Correction) {
+  earlier = copy self
+  (action, kind) = @amend(world, correction) else return
+  @join_sales()
+  (was, now) = (earlier.records(world, kind), @records(world, kind))
+  (before, after) = (was.filter(each => not now.has(each)), now.filter(each => not was.has(each)))
+  @log.push(:corrected(Corrected { action, kind, before, after }))
+}
+
+// The fields that support's lists show.
+fn fields_of(kind: Str) -> List<Str> {
+  match kind {
+    "ownership" => ["id", "device_id", "household_id", "starts_at", "ends_at"]
+    "placement" => ["id", "ownership_id", "room_id", "starts_at"]
+    else => ["id", "room_id", "device_id", "starts_at"]
+  }
+}
+
+// Returns those fields of each record that stands, by device or room, and then oldest first.
+fn Model.records(self, world: World, kind: Str) -> List<Text> {
+  match kind {
+    "ownership" => @sales.map(sale => {
+      next = @sales.first_where(each => each.device == sale.device and each.minute > sale.minute)
+      end = next.map(each => moment(each.minute)) else "null"
+      "{sale.id} {world.devices[sale.device].id} {world.homes[sale.buyer].id} {moment(sale.minute)} {end}"
+    })
+    "placement" => @moves
+      .sorted_by(move => (@sale(move.sale).device, move.minute, move.id))
+      .map(move => {
+        room = move.room.map(which => "{world.rooms[@sale(move.sale).buyer][which]}") else "null"
+        "{move.id} {move.sale} {room} {moment(move.minute)}"
+      })
+    else => @choices.sorted_by(each => (each.home, each.room, each.minute)).map(each => {
+      device = each.device.map(which => copy world.devices[which].id) else "null"
+      "{each.id} {world.rooms[each.home][each.room]} {device} {moment(each.minute)}"
+    })
   }
 }
 
@@ -282,10 +415,35 @@ fn Model.compare_report(self, world: World, home: Int, room: Int, from: Int) {
 
 fn Model.compare_repairs(self, world: World) {
   log = world.staff.client.get("/support/repairs")
-  expect listed(log, "items", ["kind", "record_id", "old_starts_at", "new_starts_at", "made_by"])
-    == @repairs.reversed().map(each => {
-      "{each.kind} {each.id} {moment(each.was)} {moment(each.minute)} {world.staff.id}"
-    })
+  expect listed(log, "items", ["made_by"]) == @log.map(_ => copy world.staff.id)
+  for i, entry in @log.reversed() {
+    shown = ["action", "kind"].map(field => log.text_at("items.{i}.{field}"))
+    match entry {
+      :moved(it) => {
+        expect shown == ["move", it.kind] and log.int_at("items.{i}.record_id") == it.id
+        expect log.text_at("items.{i}.old_starts_at") == moment(it.was)
+        expect log.text_at("items.{i}.new_starts_at") == moment(it.minute)
+      }
+      :corrected(it) => {
+        expect shown == [it.action, it.kind]
+        expect listed(log, "items.{i}.before", fields_of(it.kind)) == it.before
+        expect listed(log, "items.{i}.after", fields_of(it.kind)) == it.after
+      }
+    }
+  }
+}
+
+fn Model.compare_records(self, world: World) {
+  rooms = world.rooms.flat_map(each => copy each)
+  for (kind, paths) in [
+    ("ownership", world.devices.map(device => "devices/{device.id}/ownerships")),
+    ("placement", world.devices.map(device => "devices/{device.id}/placements")),
+    ("main_sensor", rooms.map(room => "rooms/{room}/main-sensors")),
+  ] {
+    expect paths.flat_map(
+      path => listed(world.staff.client.get("/support/{path}"), "items", fields_of(kind))
+    ) == @records(world, kind)
+  }
 }
 
 fn Model.compare_readings(self, world: World, home: Int, device: Int) {
@@ -321,7 +479,7 @@ const opening: List<Action> = [
 
 // Adds the accounts, rooms and devices, and runs the opening and then the actions.
 fn play(actions: [Action]) -> (World, Model) {
-  homes = ["ann", "bo"].map(name => scene.add_household(name))
+  homes = ["ann", "bo", "cy"].map(name => scene.add_household(name))
   world = World {
     homes,
     rooms: homes.map(home => ["Hall", "Shed"].map(name => scene.add_room(home, name))),
@@ -329,7 +487,10 @@ fn play(actions: [Action]) -> (World, Model) {
     staff: scene.add_support("sam"),
   }
 
-  var model = Model { sales: List.filled_by(2, device => Sale { device, buyer: 0, minute: 0 }) }
+  var model = Model {
+    sales: List.filled_by(2, device => Sale { id: device + 1, device, buyer: 0, minute: 0 }),
+  }
+
   for action in opening + actions { model.act(world, action) }
   (world, model)
 }
@@ -348,6 +509,48 @@ test "the server agrees with a plain model" (actions: Actions, from: When, join:
       }
     }
 
+    model.compare_repairs(world)
+  })
+}
+
+// The first device goes there and back twice. Its first owner has placements for one minute in two
+// of her ownerships, and one that's outside its own.
+const trades: List<Action> = [
+  :place(0, 1, 7),
+  :place(0, 1, 10),
+  :sell(0, 2),
+  :place(0, 0, 2),
+  :designate(1, 0, 0, 3),
+  :sell(0, 6),
+  :place(0, 0, 7),
+  :sell(0, 8),
+  :place(0, 1, 9),
+  :sell(0, 11),
+  :sell(1, 7),
+  :place(1, 0, 7),
+]
+
+// The model forgets a record that no longer stands, so it shows what a household would have seen if
+// the rest had been made rightly in the first place.
+test "after any corrections, the server agrees with the records that still stand" (rounds: Rounds) {
+  set_time_limit(5m)
+  with_server(() => {
+    (world, traded) = play(trades)
+    var model = traded
+    for (action, correction) in rounds {
+      model.correct(world, correction)
+      model.act(world, action)
+    }
+
+    for home in 0..3 {
+      for which in 0..2 {
+        model.compare_history(world, home, which, 0)
+        model.compare_report(world, home, which, 0)
+        model.compare_readings(world, home, which)
+      }
+    }
+
+    model.compare_records(world)
     model.compare_repairs(world)
   })
 }
