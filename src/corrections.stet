@@ -36,11 +36,12 @@ fn log_correction<T: Json>(
   before: [T],
   after: [T],
 ) -> Repair {
+  (was, now) = (json.encode(before), json.encode(after))
   row.required(tx.execute_one<Repair>("""
-    insert into {access.repairs(staff)} (action, kind, reason, made_by, before, after)
+    insert into {access.repairs(staff)} (action, kind, reason, made_by, before, after, first_id)
     values (
-      {action}, {kind}, {reason}, {staff.id},
-      {json.encode(before)}::text::json, {json.encode(after)}::text::json)
+      {action}, {kind}, {reason}, {staff.id}, {was}::text::json, {now}::text::json,
+      ({was}::text::json -> 0 ->> 'id')::bigint)
     returning *
     """))
 }
@@ -129,7 +130,7 @@ fn pass_on_placements(staff: Staff<Text>, edit tx: Tx, entry: Repair, was: Owner
   rows = access.all_placements(staff).where(its_own)
   lose_placements(staff, edit tx, entry, """
     household_id = {was.household_id} and ownership_id = {heir_id}
-      and starts_at in (select later.starts_at from {rows} later)
+      and (select true from {rows} later where later.starts_at = placement.starts_at)
     """)
   tx.execute("update {rows} set ownership_id = {heir_id}")
 }

@@ -1,4 +1,5 @@
 import keys
+import tasks
 import server/scenarios { Reply }
 import ./scene {
   Account, add_device, add_household, add_room, add_support, at, cancel, designate, history,
@@ -386,5 +387,86 @@ test "the quota of sales doesn't refuse a missed one, or count one that's cancel
     }
 
     expect sell(ann, device, homes[1], "04:00").status() == 201
+  })
+}
+
+test "of one correction that's sent several times at once, only one is made" {
+  with_server(() => {
+    Start { ann, sam, device, .. } = start()
+    (bob, cat) = (add_household("bob"), add_household("cat"))
+    stray = "placements/{place(ann, device, none, "00:10").int_at("id")}"
+    expect tasks.map_index(3, _ => cancel(sam, stray).status()).sorted() == [201, 404, 404]
+    expect tasks
+        .map_index(3, _ => scene.record_sale(sam, device, bob, at("01:00")).status())
+        .sorted()
+      == [201, 409, 409]
+    sale = ownership(sam, device, 1)
+    _ = place(bob, device, none, "01:00")
+    expect tasks.map_index(3, _ => reassign(sam, sale, cat).status()).sorted() == [201, 409, 409]
+    expect tasks.map_index(3, _ => cancel(sam, sale).status()).sorted() == [201, 404, 404]
+    expect log(sam).int_at("items.size") == 4
+  })
+}
+
+type Home = Int where 0 <= it < 3
+type Nth = Int where 1 <= it <= 4
+type Hour = Int where 0 <= it <= 8
+
+type Call =
+  | cancel(Nth)
+  | reassign(Nth, Home)
+  | record_sale(Home, Hour)
+  | move(Nth, Hour)
+  | sell(Home, Home, Hour)
+  | place(Home, Hour)
+
+type Calls = List<Call> where it.size <= 8
+
+fn Call.send(self, sam: Account, homes: [Account], device: Account) -> Reply {
+  match self {
+    :cancel(id) => cancel(sam, "ownerships/{id}")
+    :reassign(id, home) => reassign(sam, "ownerships/{id}", homes[home])
+    :record_sale(home, hour) => scene.record_sale(sam, device, homes[home], at("0{hour}:00"))
+    :move(id, hour) => repair(sam, "ownerships/{id}", "0{hour}:00")
+    :sell(seller, buyer, hour) => sell(homes[seller], device, homes[buyer], "0{hour}:00")
+    :place(home, hour) => place(homes[home], device, none, "0{hour}:00")
+  }
+}
+
+test "a device has one owner at a time, whatever corrections, sales and placements arrive at once" (
+  calls: Calls,
+) {
+  set_time_limit(5m)
+  with_server(() => {
+    (homes, sam) = (["ann", "bob", "cat"].map(name => add_household(name)), add_support("sam"))
+    device = add_device(homes[0], "T-1")
+    for (seller, buyer, time) in [(0, 1, "02:00"), (1, 0, "04:00"), (0, 2, "06:00")] {
+      expect sell(homes[seller], device, homes[buyer], time).status() == 201
+      expect place(homes[buyer], device, none, time).status() == 201
+    }
+
+    _ = scene.upload(device, [("08:30:00", "20")])
+    statuses = tasks.map_index(calls.size, i => calls[i].send(sam, homes, device).status())
+    expect statuses.all(status => status is 200 | 201 | 400 | 404 | 409)
+
+    found = sam.client.get("/support/devices/{device.id}/ownerships")
+    last = found.int_at("items.size") - 1
+    expect found.json_at("items.{last}.ends_at") == "null"
+    for i in 0..last {
+      expect found.text_at("items.{i}.ends_at") == found.text_at("items.{i + 1}.starts_at")
+      expect found.text_at("items.{i}.household_id") != found.text_at("items.{i + 1}.household_id")
+    }
+
+    for home in homes {
+      sees_it = home.client.get("/devices/{device.id}/readings").contains("celsius")
+      expect sees_it == (home.id == found.text_at("items.{last}.household_id"))
+    }
+
+    var made = 0
+    for i, call in calls {
+      if statuses[i] < 300 and not (call is :sell(_, _, _) | :place(_, _)) { made += 1 }
+    }
+
+    expect log(sam).int_at("items.size") == made
   })
 }

@@ -236,12 +236,13 @@ pub Migrations is db.Schema {
             check (action in ('move', 'cancel', 'reassign', 'record')),
           add before json,
           add after json,
+          add first_id bigint check (first_id is not distinct from (before -> 0 ->> 'id')::bigint),
           alter record_id drop not null,
           alter old_starts_at drop not null,
           alter new_starts_at drop not null,
           add constraint repair_fits_its_action check (
-            (num_nonnulls(record_id, old_starts_at, new_starts_at), num_nonnulls(before, after))
-              = case action when 'move' then (3, 0) else (0, 2) end);
+            (num_nonnulls(record_id, old_starts_at, new_starts_at), num_nonnulls(before, after, first_id))
+              = case action when 'move' then (3, 0) else (0, 3) end);
         create table lost_placement (
           id bigint not null,
           repair_id bigint not null references repair,
@@ -266,24 +267,21 @@ pub Migrations is db.Schema {
         """,
     ),
     db_rules.drop("repair_was_made"),
+    // It checks the entry's first record. That's found by a column, and not through the JSON, or
+    // all households' placements would have to take turns to commit.
     db_rules.on_insert(
       "correction_was_made",
       "repair",
       """
         new.action = 'move' or case new.kind
-          when 'ownership' then not exists (
-            select 1 from json_to_recordset(new.after)
-              as made (id bigint, household_id uuid, starts_at timestamptz, ends_at timestamptz)
-            where not exists (
-              select 1 from ownership
-              where id = made.id and (household_id, starts_at, ends_at)
-                is not distinct from (made.household_id, made.starts_at, made.ends_at)))
-          when 'placement' then not exists (
-            select 1 from json_to_recordset(new.before) as was (id bigint), placement
-            where placement.id = was.id)
-          when 'main_sensor' then not exists (
-            select 1 from json_to_recordset(new.before) as was (id bigint), main_sensor
-            where main_sensor.id = was.id)
+          when 'ownership' then exists (
+            select 1 from ownership,
+              json_to_record(new.after -> 0) as made (id bigint, household_id uuid, ends_at timestamptz)
+            where ownership.id = new.first_id
+              and (ownership.id, ownership.household_id, ownership.ends_at)
+                is not distinct from (made.id, made.household_id, made.ends_at))
+          when 'placement' then not exists (select 1 from placement where id = new.first_id)
+          when 'main_sensor' then not exists (select 1 from main_sensor where id = new.first_id)
         end
         """,
     ),

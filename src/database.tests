@@ -174,15 +174,15 @@ test "a placement or a main sensor is only deleted along with an entry that keep
   with_server(() => {
     (sam, records) = record_dates()
     expect refusal("""
-      insert into repair (action, kind, reason, made_by, before, after)
-      select 'cancel', 'placement', 'why', 'operator', json_agg(placement), '[]'
+      insert into repair (action, kind, reason, made_by, before, after, first_id)
+      select 'cancel', 'placement', 'why', 'operator', json_agg(placement), '[]', min(id)
       from placement
       """)
       == "correction_was_made"
     expect refusal("""
       with gone as (delete from main_sensor returning id, room_id, starts_at)
-      insert into repair (action, kind, reason, made_by, before, after)
-      select 'cancel', 'main_sensor', 'why', 'operator', json_agg(gone), '[]'
+      insert into repair (action, kind, reason, made_by, before, after, first_id)
+      select 'cancel', 'main_sensor', 'why', 'operator', json_agg(gone), '[]', min(id)
       from gone
       """)
       == "main_sensor_loss_is_logged"
@@ -217,8 +217,9 @@ test "an owner only changes as the latest entry says, and takes over nobody's pl
       """)
       == "ownership_change_is_logged"
     expect refusal("""
-      insert into repair (action, kind, reason, made_by, before, after)
-      select action, kind, reason, made_by, after, before from repair order by id desc limit 1
+      insert into repair (action, kind, reason, made_by, before, after, first_id)
+      select action, kind, reason, made_by, after, before, first_id
+      from repair order by id desc limit 1
       """)
       == "correction_was_made"
     expect refusal("""

@@ -1,5 +1,5 @@
 #!/usr/bin/env python3
-"""Fills each quota of dates, and then has every route that reads them answer quickly."""
+"""Fills each quota of dates, and then has every route that reads or corrects them answer quickly."""
 import os
 import shutil
 import subprocess
@@ -15,9 +15,9 @@ def sql(statement):
     subprocess.run(["psql", os.environ["DATABASE_URL"], "-qc", statement], check=True)
 
 
-def quickly(token, path):
+def quickly(token, path, body=None):
     began = time.monotonic()
-    reply = call(token, path)
+    reply = call(token, path, body)
     took = time.monotonic() - began
     assert took < MOST_SECONDS, f"{path} took {took:.0f} s"
     return reply
@@ -93,11 +93,49 @@ def chosen():
     read_everything(dis, room, main)
 
 
+def corrected():
+    """Ownerships that each have 10,000 placements are joined, with half of them clashing, and lost."""
+    homes = [add_household(name) for name in ["ed", "flo", "gus"]]
+    (ed, eds), (flo, flos), (gus, _) = homes
+    room = call(eds, "/rooms", {"name": "Hall"})["id"]
+    device = add_device("corrected", ed, eds, room)
+    for seller, buyer, minute in [(eds, flo, 10_000), (flos, ed, 20_000), (eds, gus, 30_000)]:
+        call(seller, f"/devices/{device}/transfers", {"household_id": buyer, "starts_at": at(minute)})
+    sql(f"""
+        insert into placement (household_id, ownership_id, starts_at)
+        select household_id, id, timestamptz '{at(0)}' + (n + 5000 * (starts_at > '{at(0)}')::int) * interval '1 minute'
+        from ownership, generate_series(1, 9999) n where device_id = '{device}'""")
+
+    def correct(path, **fields):
+        began = time.monotonic()
+        entry = quickly(ADMIN, f"/support/{path}", {**fields, "reason": "x" * 1000})
+        print(f"{time.monotonic() - began:.2f} s: {path}")
+        return entry
+
+    def placements(token):
+        count, after = 0, ""
+        while after is not None:
+            page = quickly(token, f"/devices/{device}/placements?after={after}")
+            count, after = count + len(page["items"]), page.get("next")
+        return count
+
+    first, second, _, _ = call(ADMIN, f"/support/devices/{device}/ownerships")["items"]
+    correct(f"ownerships/{second['id']}/cancel")
+    assert placements(eds) == 15_000
+    read_everything(eds, room, device)
+    sale = correct(f"devices/{device}/transfers", household_id=gus, starts_at=at(25_000))
+    assert placements(homes[2][1]) == 9_999
+    correct(f"ownerships/{first['id']}/reassign", household_id=flo)
+    correct(f"ownerships/{sale['after'][1]['id']}/cancel")
+    assert placements(flos) == 0
+
+
 def run():
     # This is first, or Postgres would keep plans for a tiny table after its rows were put in at once.
     moved()
     traded()
     chosen()
+    corrected()
 
 
 if shutil.which("psql"):
