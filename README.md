@@ -4,8 +4,8 @@ An HTTP service on Postgres that attributes late-arriving temperature readings t
 and household, as devices are moved, replaced and resold.
 
 A reading is stored with its device alone. Its household and room are worked out from the dated
-transfers and placements each time that it's read, so a late upload or a repaired date needs no
-rebuilding. NOTES.md has the rules.
+transfers and placements each time that it's read, so a late upload, a repaired date or a corrected
+owner needs no rebuilding. NOTES.md has the rules.
 
 ## Running it
 Build it with `stet release`. It needs Postgres 14 or later, and creates its own tables.
@@ -35,6 +35,37 @@ call $home "/rooms/$room/report?from=2026-01-01T00:00:00Z&until=2026-01-01T01:00
 
 That hour has 45 measured minutes and 15 unknown, an average of 19.00, and 0.25 hours outside comfort.
 
+## Mending a wrong sale
+Say that Ann sold T-1 to Cat, but recorded the sale to Bob. In the same shell:
+
+```sh
+bob=$(call $ADMIN_TOKEN /accounts '{"name":"Bob","role":"household"}' | field id)
+cat=$(call $ADMIN_TOKEN /accounts '{"name":"Cat","role":"household"}' | field id)
+call $home /devices/$device/transfers '{"household_id":"'$bob'","starts_at":"2026-01-01T00:10:00Z"}'
+
+sam=$(call $ADMIN_TOKEN /accounts '{"name":"Sam","role":"support"}' | field id)
+staff=$(call $ADMIN_TOKEN /accounts/$sam/token '{}' | field token)
+
+# Support finds the device, and its last ownership, which is Bob's.
+found=$(call $staff '/support/devices?serial=T-1' | field id)
+sale=$(call $staff /support/devices/$found/ownerships | field id)
+
+# They give that time to Cat.
+call $staff /support/ownerships/$sale/reassign '{"household_id":"'$cat'","reason":"Wrong buyer"}'
+
+# If there was no sale at all, they cancel it, and the time is Ann's again.
+call $staff /support/ownerships/$sale/cancel '{"reason":"Never sold"}'
+
+# If a sale was never recorded, they record it.
+call $staff /support/devices/$found/transfers \
+  '{"household_id":"'$cat'","starts_at":"2026-01-01T00:30:00Z","reason":"Sold in January"}'
+call $staff /support/repairs
+```
+
+Bob loses the device's readings and his placements of it at once, but **what he has already seen
+can't be taken back.** Cat has the device in no room until she places it, which she can backdate.
+If only a sale's date is wrong, move it with `PATCH`, which loses no placements.
+
 ## Routes
 Every route but `/healthz` takes a bearer token. The operator's is `ADMIN_TOKEN`, and it works on
 support's routes too.
@@ -55,9 +86,20 @@ support's routes too.
 | | `GET`, `POST /rooms/:id/main-sensors` | `device_id` or null, `starts_at` |
 | | `GET /rooms/:id/history?from=&until=` | Gives each stretch's temperature and device, for up to 31 days |
 | | `GET /rooms/:id/report?from=&until=` | Gives the average, hours outside comfort and gaps, for up to 366 days |
-| Support | `GET /support/devices/:id/ownerships`, `…/placements`, `GET /support/rooms/:id/main-sensors` | Gives the recorded dates |
+| Support | `GET /support/devices?serial=` | Gives the `id` and `serial` of the device with exactly that serial, or nothing |
+| | `GET /support/devices/:id/ownerships`, `…/placements`, `GET /support/rooms/:id/main-sensors` | Gives the recorded dates |
 | | `PATCH /support/ownerships/:id`, `/support/placements/:id`, `/support/main-sensors/:id` | `starts_at`, `reason` |
-| | `GET /support/repairs` | Gives the repairs, newest first |
+| | `POST /support/ownerships/:id/cancel` | `reason`. The owner before gets its time. 409 `first_owner` if there's none |
+| | `POST /support/ownerships/:id/reassign` | `household_id`, `reason`. 409 `same_owner` if it's theirs already |
+| | `POST /support/devices/:id/transfers` | A missed sale's `household_id`, `starts_at`, `reason`. 409 `out_of_order` before the first ownership, `minute_taken` where one starts, or `same_owner` |
+| | `POST /support/placements/:id/cancel`, `/support/main-sensors/:id/cancel` | `reason`. The one before it runs on |
+| | `GET /support/repairs` | Gives the log of repairs and corrections, newest first |
+
+Each of support's POSTs is a correction, and replies 201 with its entry in the log. Every entry has
+`id`, `action`, `kind`, `reason`, `made_by` and `made_at`. A repaired date's action is `move`, and it
+has `record_id`, `old_starts_at` and `new_starts_at`. A correction's is `cancel`, `reassign` or
+`record`, and it has `before` and `after`: the records of its kind that it changed, oldest first. A
+record that's unknown or cancelled gets 404, and an unknown household gets 400 `unknown_household`.
 
 Times are RFC 3339, and all but `taken_at` are whole minutes. A period includes `from` and not
 `until`. A list gives `items`, and a `next` to pass as `?after=` if there are more than `?limit=`
@@ -80,11 +122,17 @@ other way, or has over 1,000 readings, gets 400. One of over 256 KiB gets 413.
   show the seller the buyer's first. So check a device's clock before it changes hands.
 - **A stored temperature can't be corrected.** Of two for one moment, the first to arrive stays. The
   other counts as a duplicate, and the device isn't told that they differ.
-- **A household can undo the effect of a repair** to a placement or a main sensor, by recording a
-  new one at the old date. That isn't in the log of repairs.
+- **A household can undo the effect of a repair** or a cancellation of a placement or a main sensor,
+  by recording a new one at the old date. That isn't in the log of repairs.
 - **A sale needs only the seller's word.** Anyone who has a household's id can give it a device. If
-  a sale isn't recorded, or names the wrong buyer, the readings go to the recorded owner, and only
-  they can pass the device on. Support can move a sale's date, but can't change its buyer.
+  a sale isn't recorded, or names the wrong buyer, the readings go to the recorded owner until
+  support corrects it. What's been seen by then can't be taken back.
+- **Support now controls who sees what.** No route shows them a temperature, but they can give any
+  part of a device's past to any household, including a friend's or their own. No household has to
+  agree, or is told. So give that role with care, and read the log.
+- **A correction to an owner can't be fully undone.** The placements that a household loses don't
+  come back with the ownership, so it has to record them again. No route shows them, but the table
+  `lost_placement` keeps a copy of each, with its entry's id.
 - **A device's token outlasts a sale,** so the operator holds and installs it, and households
   shouldn't have it. Whoever has it can add false readings, even in another owner's time, and test
   whether a moment has a reading, but can't learn a temperature. If it leaks, the operator replaces
@@ -115,6 +163,13 @@ just those that aren't plausible, and its three counts add up to the batch.
 the temperature that's picked is its nearest hundredth, with a tie going to the even one. Finding
 those parts in the JSON is only tested, and so is a null, quotes or a wild number not getting 400.
 
+**Proved,** given an ownership and those on either side of it: a reassignment or a missed sale gives
+the named household just the time in question, and every other moment keeps its owner. That time is
+joined with the household's own on either side. Placements are only passed to an ownership of the
+same household, and a household's own always are, unless it loses that ownership. A cancelled sale is
+a reassignment to the owner before. Finding those ownerships and that owner, saving the result, and
+which of two placements for one minute stays are only tested.
+
 The proofs cover calls that return. They can't see which rows a SQL statement reads or writes, and
 they stop at the reply's record, before it's turned into JSON. When a reading was taken is always
 what its device said.
@@ -129,17 +184,21 @@ histories and reports use the query for a household's readings, and only an uplo
   and has one placement for any minute of an ownership.
 - A stored reading is never edited. No route deletes one, but the database would allow it.
 - The date of a sale, a placement or a main sensor only changes along with an entry in the log of
-  repairs, which has both dates and a reason, and names a member of support or the operator. None of
-  those records can be deleted, and the log is never edited or cut.
+  repairs, which has both dates and a reason, and names a member of support or the operator.
+- One of those records is only deleted, and an ownership only changes hands, if the log's latest
+  entry keeps it as it was. A placement never passes to another household. The log is never edited
+  or cut. A missed sale after the last one looks like any sale, so its entry is only tested.
 
 **Only tested:** loading the right readings and dates, which includes taking the last reading in a
 minute, the order of tied sensors, and leaving out minutes that haven't begun. Also that the raw
 list leaves nothing out, which way a half rounds in a report, who may call what, reading and storing
-uploads, which reason a rejection gives, which repairs are allowed, that the log names the real
-caller, the health check, and callers acting at once.
+uploads, which reason a rejection gives, which repairs and corrections are allowed, that the log
+names the real caller, the health check, and callers acting at once.
 - src/model.tests compares the whole server with a slow model of the rules, on generated moves,
-  sales, main sensors, uploads and repairs. That includes reports that cross from one week's load to
-  the next.
+  sales, main sensors, uploads, repairs and corrections. The model only knows the records that still
+  stand. That includes the log, and reports that cross from one week's load to the next.
+- src/corrections.tests draws corrections, sales and placements that arrive at once, and
+  test/races.py sends them to the built program from 16 callers.
 - src/privacy.tests runs two services that differ only in one owner's readings, rooms, placements
   and main sensors, and compares the other owner's replies byte for byte. It doesn't compare timing.
   It also compares a device's receipts over different stored temperatures.
@@ -149,6 +208,8 @@ caller, the health check, and callers acting at once.
 - src/main.tests takes the database away in several ways, and times `/healthz`. test/outage.py does
   so with the built program, while 700 uploads wait.
 - test/largest.py runs a year of readings through the built program, and the longest numbers.
-- test/busiest.py fills the quotas of sales, placements and main sensors, and times each read.
+- test/busiest.py fills the quotas of sales, placements and main sensors, and times each read
+  and the largest corrections.
 
-A year's report takes about a second for each sensor that reads once a minute.
+A year's report takes about a second for each sensor that reads once a minute. Joining two
+ownerships that each have 10,000 placements takes about 2 seconds.
