@@ -127,12 +127,16 @@ fn pass_on_placements(staff: Staff<Text>, edit tx: Tx, entry: Repair, was: Owner
   heir_id = heir else return lose_placements(staff, edit tx, entry, its_own)
   if heir_id == was.id { return }
 
-  rows = access.all_placements(staff).where(its_own)
+  // This groups them in one pass. With a join, or a lookup for each, stale statistics can have
+  // Postgres scan all of the household's placements for every one.
+  both = access.all_placements(staff)
+    .where("household_id = {was.household_id} and ownership_id in ({heir_id}, {was.id})")
   lose_placements(staff, edit tx, entry, """
-    household_id = {was.household_id} and ownership_id = {heir_id}
-      and (select true from {rows} later where later.starts_at = placement.starts_at)
+    id = any(array(
+      select min(put.id) filter (where put.ownership_id = {heir_id}) from {both} put
+      group by put.starts_at having count(*) = 2))
     """)
-  tx.execute("update {rows} set ownership_id = {heir_id}")
+  tx.execute("update {access.all_placements(staff).where(its_own)} set ownership_id = {heir_id}")
 }
 
 fn cancel_ownership(

@@ -95,6 +95,9 @@ def chosen():
 
 def corrected():
     """Ownerships that each have 10,000 placements are joined, with half of them clashing, and lost."""
+    # Statistics from every row, and not a random sample, leave Postgres sure that a new household has
+    # no placements. It then takes any index for them, so a lookup for each one can scan them all.
+    sql("set default_statistics_target = 1000; analyze placement")
     homes = [add_household(name) for name in ["ed", "flo", "gus"]]
     (ed, eds), (flo, flos), (gus, _) = homes
     room = call(eds, "/rooms", {"name": "Hall"})["id"]
