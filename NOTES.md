@@ -1,7 +1,12 @@
 # Notes
 
 ## Open questions
-None.
+- **What should the list of devices show for a device that has changed hands?** The ticket asks for
+  "the latest reading", and doesn't mention sales. Rule 1 outranks it, so a household is shown the
+  latest that was taken while it owned the device. A sold device therefore goes silent for its
+  seller even though it works, and is silent for its buyer until it takes a reading for them.
+- **Should each item of a device that was bought back have its own latest reading?** For now they all
+  show the same one, which is the last in the household's list of that device's readings.
 
 ## Rules that must always hold
 1. My household sees only readings taken while we owned the device, whenever they were uploaded.
@@ -21,6 +26,9 @@ None.
    being stored, in a batch of up to 256 KiB.
 10. After any corrections, my readings, histories and reports are just what they'd be if the records
     that still stand had been made rightly in the first place. No reading is changed or lost.
+11. A device's latest reading is the same whichever order its readings arrived in, as long as it
+    gives one temperature for each moment.
+12. My list of devices stays quick, however many readings they have piled up.
 
 ## Other rules
 - The device's `taken_at` decides whose a reading is, and when it arrived doesn't.
@@ -33,6 +41,9 @@ None.
 - A reading counts from the start of the minute in which it was taken, for its device's
   `stale_after_minutes` (1 to 1,440). Of a device's readings in one minute, the last stands for it.
 - Minutes that haven't begun are unknown.
+- In the list of devices, the latest reading goes by `taken_at`, and is shown even if it's stale or
+  from a fast clock. A device is silent if there's none, or it's stale. A move or a sale doesn't make
+  it stale any sooner.
 - Without a main sensor's reading, the one from the latest minute is used. A tie goes to the device
   that the household has owned longer, and then to the one that was recorded first.
 - Every placement is a move, even into the same room, so the readings before it stop counting.
