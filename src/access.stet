@@ -12,6 +12,7 @@ import server/http { SignedIn, Staff }
 import server/row_ids
 import server/tables
 import server/verbs
+import ./devices { Ownership }
 import ./units { Celsius }
 
 // ## Callers
@@ -199,13 +200,34 @@ pub fn uploads_of(device: Device) -> sql.Writable<Readings> {
 
 pub data Reading is Json, Row { device_id: Uuid, taken_at: Moment, celsius: Celsius }
 
-// The only way for a household to reach readings. Its times of owning the device are gathered once,
-// and not searched again for each reading.
+// A household only reaches readings through this and `latest_seen_by`. Its times of owning the
+// device are gathered once, and not searched again for each reading.
 pub fn readings_seen_by(home: Household, device_id: Uuid) -> sql.Rows<Reading> {
   Readings.whole().any_owner_read<Reading>("""
     reading.device_id = {device_id} and reading.taken_at <@ (
       select range_agg(tstzrange(ownership.starts_at, ownership.ends_at, '[)'))
       from {own_ownerships(home)} where ownership.device_id = {device_id})
+    """)
+}
+
+// A reading, and the ownership in which it was found.
+pub data Latest is Row { taken_by: Uuid, taken_at: Moment, celsius: Celsius, held: Ownership }
+
+// For each of the devices that has one, the latest reading from any time that the household owned
+// it. Each ownership takes one step into the index, however many readings lie in it or after it.
+pub fn latest_seen_by(home: Household, edit tx: Tx, device_ids: [Uuid]) -> List<Latest> {
+  // A filter can't name the ownership, so the subquery is what keeps other owners' readings out.
+  readings = Readings.whole().any_owner_read<Reading>("true")
+  tx.all<Latest>("""
+    select distinct on (ownership.device_id)
+      latest.device_id as taken_by, taken_at, celsius, ownership.*
+    from {own_ownerships(home)}, lateral (
+      select * from {readings} taken
+      where taken.device_id = ownership.device_id and taken.taken_at >= ownership.starts_at
+        and taken.taken_at < coalesce(ownership.ends_at, 'infinity')
+      order by taken.taken_at desc limit 1) latest
+    where ownership.device_id = any({device_ids})
+    order by ownership.device_id, latest.taken_at desc
     """)
 }
 

@@ -1,5 +1,6 @@
 // Devices, and who has owned them.
 import error
+import format
 import json { Json }
 import sql { Row }
 import uuid { Uuid }
@@ -11,11 +12,11 @@ import ./access { Household, Operator }
 import ./accounts { Added, Name }
 import ./dates { WholeMinute }
 import ./limits { Paging }
-import ./units { Lifetime }
+import ./units { Celsius, Lifetime }
 
 pub fn add_routes(edit router: http.Router<Text>) {
   router.change("POST /devices", add_device)
-  router.read("GET /devices", list_devices)
+  router.query("GET /devices", list_devices)
   router.change("POST /devices/:device_id/transfers", transfer)
 }
 
@@ -106,14 +107,42 @@ data OwnedDevice is Row {
 
 OwnedDevice is Json { writes_null = true }
 
-// A device that was sold and bought back is listed twice.
-fn list_devices(home: Household, paging: Paging) -> Page<OwnedDevice> {
+data LatestReading is Json { taken_at: Moment, celsius: Celsius }
+
+data ListedDevice { owned: format.Flat<OwnedDevice>, latest_reading: LatestReading? }
+ListedDevice is Json { writes_null = true }
+
+// A device that was sold and bought back is listed twice, with the same reading.
+fn list_devices(home: Household, edit tx: Tx, paging: Paging) -> Page<ListedDevice> {
   rows: sql.Rows<OwnedDevice> = """
     select ownership.id as ownership_id, device_id, serial, stale_after_minutes, starts_at, ends_at
     from {access.own_ownerships(home)}
     join {access.devices_ever_owned(home)} on device.id = ownership.device_id
     """
-  db.page<OwnedDevice>(rows, "ownership_id", paging.page())
+  page = tx.page<OwnedDevice>(rows, "ownership_id", paging.page())
+  latest = latest_readings(home, edit tx, page.items.map(each => each.device_id))
+  items = page.items.map(owned => ListedDevice {
+    owned: format.Flat(copy owned),
+    latest_reading: latest.get(owned.device_id),
+  })
+
+  Page { items, next: page.next }
+}
+
+fn latest_readings(home: Household, edit tx: Tx, device_ids: [Uuid]) -> Map<Uuid, LatestReading> {
+  var latest = Map<Uuid, LatestReading>()
+  for found in access.latest_seen_by(home, edit tx, device_ids) {
+    // A proof can't see what a statement returns, so a slip in the SQL would otherwise be a leak.
+    if found.held.household_id != home.id()
+        or found.held.device_id != found.taken_by
+        or not found.held.covers(found.taken_at) {
+      panic("only readings from the household's own time are selected")
+    }
+
+    latest[found.taken_by] = LatestReading { taken_at: found.taken_at, celsius: found.celsius }
+  }
+
+  latest
 }
 
 data Transfer is Json { household_id: Uuid, starts_at: WholeMinute }

@@ -1,7 +1,8 @@
 import keys
 import tasks
+import time
 import server/scenarios { Reply }
-import ./scene { add_household, at, operator, with_server }
+import ./scene { Account, add_household, at, operator, sell, upload, with_server }
 
 with scenarios
 with Keys, keys.KeyChecks = scene.fake_keys()
@@ -115,5 +116,128 @@ test "a household sells one device at most 100 times" {
       reply = scene.sell(homes[(n + 1) % 2], device, homes[n % 2], time)
       expect reply.status() == if n <= 200 { 201 } else { 409 }
     }
+  })
+}
+
+// ## The latest reading
+
+// `to` is a time of day, such as "00:49:59", on the day that a scene starts.
+fn set_clock(to: Str) {
+  scenarios.move_clock((time.parse("2027-03-01T{to}Z") else panic("it's a time")) - Clock.now())
+}
+
+// Returns each item's latest reading, as in "00:15:00.000=20.46", or "none".
+fn glance(home: Account, query: Str = "") -> List<Text> {
+  listed = home.client.get("/devices{query}")
+  List.filled_by(listed.int_at("items.size"), i => {
+    latest = "items.{i}.latest_reading"
+    if listed.json_at(latest) == "null" {
+      "none"
+    } else {
+      "{listed.text_at("{latest}.taken_at")[11..23]}={listed.json_at("{latest}.celsius")}"
+    }
+  })
+}
+
+test "a device that has uploaded nothing is listed with a null for its latest reading" {
+  with_server(() => {
+    ann = add_household("ann")
+    device = scene.add_device(ann, "T-1")
+    item = json.object()
+      .put("ownership_id", 1)
+      .put("device_id", device.id)
+      .put("serial", "T-1")
+      .put("stale_after_minutes", 30)
+      .put("starts_at", at("00:00"))
+      .raw("ends_at", "null")
+      .raw("latest_reading", "null")
+      .finish()
+    expect ann.client.get("/devices").json_at("items") == "[{item}]"
+  })
+}
+
+test "the latest reading goes by when it was taken, and not by what's uploaded afterward" {
+  with_server(() => {
+    ann = add_household("ann")
+    device = scene.add_device(ann, "T-1")
+    set_clock("00:20:00")
+    _ = upload(device, [("00:15:00", "20.456"), ("00:05:00", "20")])
+    listed = ann.client.get("/devices")
+    expect listed.json_at("items.0.latest_reading")
+      == `{"taken_at":"2027-03-01T00:15:00.000Z","celsius":20.46}`
+
+    later = [("00:10:00", "18"), ("00:15:00", "25"), ("00:17:00", "null"), ("00:18:00", "200")]
+    expect upload(device, later).int_at("added") == 1
+    expect ann.client.get("/devices").body == listed.body
+  })
+}
+
+test "the latest reading is the last in its minute, and is still shown once it's stale" {
+  with_server(() => {
+    ann = add_household("ann")
+    device = scene.add_device(ann, "T-1")
+    set_clock("00:21:00")
+    _ = upload(device, [("00:20:10", "21"), ("00:20:50", "22")])
+    expect glance(ann) == ["00:20:50.000=22.00"]
+    set_clock("00:49:59")
+    expect glance(ann) == ["00:20:50.000=22.00"]
+    set_clock("00:50:00")
+    expect glance(ann) == ["00:20:50.000=22.00"]
+  })
+}
+
+test "a reading from a slightly fast clock is shown at once" {
+  with_server(() => {
+    ann = add_household("ann")
+    device = scene.add_device(ann, "T-1")
+    set_clock("00:20:00")
+    _ = upload(device, [("00:23:00", "19")])
+    expect glance(ann) == ["00:23:00.000=19.00"]
+  })
+}
+
+test "each page has its own devices' latest readings, whatever rooms they're in" {
+  with_server(() => {
+    ann = add_household("ann")
+    (first, second) = (scene.add_device(ann, "T-1"), scene.add_device(ann, "T-2", 5))
+    expect scene.place(ann, first, scene.add_room(ann, "Nursery"), "00:00").status() == 201
+    expect scene.place(ann, first, scene.add_room(ann, "Garage"), "00:15").status() == 201
+    _ = (upload(first, [("00:10:00", "20")]), upload(second, [("00:12:00", "-3.5")]))
+    set_clock("00:20:00")
+    expect glance(ann, "?limit=1") == ["00:10:00.000=20.00"]
+    next = ann.client.get("/devices?limit=1").text_at("next")
+    expect glance(ann, "?limit=1&after={next}") == ["00:12:00.000=-3.50"]
+  })
+}
+
+test "a seller and a buyer are each shown the latest reading from their own time" {
+  with_server(() => {
+    (ann, bo) = (add_household("ann"), add_household("bo"))
+    device = scene.add_device(ann, "T-1")
+    set_clock("00:20:00")
+    expect sell(ann, device, bo, "00:10").status() == 201
+    _ = upload(device, [("00:09:59.999999", "7")])
+    expect (glance(ann), glance(bo)) == (["00:09:59.999=7.00"], ["none"])
+    _ = upload(device, [("00:10:00", "8")])
+    expect (glance(ann), glance(bo)) == (["00:09:59.999=7.00"], ["00:10:00.000=8.00"])
+
+    // It's written to the microsecond, as in the list of readings.
+    expect ann.client.get("/devices").text_at("items.0.latest_reading.taken_at")
+      == ann.client.get("/devices/{device.id}/readings").text_at("items.0.taken_at")
+  })
+}
+
+test "a device that was bought back shows one latest reading, and none from while it was away" {
+  with_server(() => {
+    (ann, bo) = (add_household("ann"), add_household("bo"))
+    device = scene.add_device(ann, "T-1")
+    expect sell(ann, device, bo, "01:00").status() == 201
+    expect sell(bo, device, ann, "02:00").status() == 201
+    _ = upload(device, [("00:30:00", "7"), ("01:30:00", "8")])
+    expect glance(ann) == ["00:30:00.000=7.00", "00:30:00.000=7.00"]
+    _ = upload(device, [("08:50:00", "9")])
+    expect glance(ann) == ["08:50:00.000=9.00", "08:50:00.000=9.00"]
+    expect glance(ann, "?limit=1") == ["08:50:00.000=9.00"]
+    expect glance(bo) == ["01:30:00.000=8.00"]
   })
 }

@@ -24,9 +24,10 @@ import ./report
 import ./rooms
 import ./support
 
-// Readings reach a household only through the three handlers whose claims say what they may show.
+// Readings reach a household only through the four handlers whose claims say what they may show.
 claim never uses access.readings_seen_by except [readings.list_readings, evidence.load]
 claim never uses evidence.load except [history.show_history, report.report_on]
+claim never uses access.latest_seen_by except [devices.list_devices]
 
 // A device's token outlasts a sale, so it may only upload.
 claim never uses access.uploads_of except [readings.upload]
