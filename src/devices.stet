@@ -109,7 +109,12 @@ OwnedDevice is Json { writes_null = true }
 
 data LatestReading is Json { taken_at: Moment, celsius: Celsius }
 
-data ListedDevice { owned: format.Flat<OwnedDevice>, latest_reading: LatestReading? }
+data ListedDevice {
+  owned: format.Flat<OwnedDevice>,
+  latest_reading: LatestReading?,
+  is_silent: Bool,
+}
+
 ListedDevice is Json { writes_null = true }
 
 // A device that was sold and bought back is listed twice, with the same reading.
@@ -121,12 +126,22 @@ fn list_devices(home: Household, edit tx: Tx, paging: Paging) -> Page<ListedDevi
     """
   page = tx.page<OwnedDevice>(rows, "ownership_id", paging.page())
   latest = latest_readings(home, edit tx, page.items.map(each => each.device_id))
-  items = page.items.map(owned => ListedDevice {
-    owned: format.Flat(copy owned),
-    latest_reading: latest.get(owned.device_id),
+  now = Clock.now()
+  items = page.items.map(owned => {
+    latest_reading = latest.get(owned.device_id)
+    ListedDevice {
+      owned: format.Flat(copy owned),
+      latest_reading,
+      is_silent: is_silent(latest_reading, owned.stale_after_minutes, now),
+    }
   })
 
   Page { items, next: page.next }
+}
+
+fn is_silent(latest: LatestReading?, stale_after: Int, now: Moment) -> Bool {
+  reading = latest else return true
+  dates.minute_of(now) - dates.minute_of(reading.taken_at) >= stale_after
 }
 
 fn latest_readings(home: Household, edit tx: Tx, device_ids: [Uuid]) -> Map<Uuid, LatestReading> {

@@ -126,20 +126,22 @@ fn set_clock(to: Str) {
   scenarios.move_clock((time.parse("2027-03-01T{to}Z") else panic("it's a time")) - Clock.now())
 }
 
-// Returns each item's latest reading, as in "00:15:00.000=20.46", or "none".
+// Returns each item's latest reading, as in "00:15:00.000=20.46" or "none", and if it's silent.
 fn glance(home: Account, query: Str = "") -> List<Text> {
   listed = home.client.get("/devices{query}")
   List.filled_by(listed.int_at("items.size"), i => {
     latest = "items.{i}.latest_reading"
-    if listed.json_at(latest) == "null" {
+    shown = if listed.json_at(latest) == "null" {
       "none"
     } else {
       "{listed.text_at("{latest}.taken_at")[11..23]}={listed.json_at("{latest}.celsius")}"
     }
+
+    if listed.json_at("items.{i}.is_silent") == "false" { shown } else { "{shown} silent" }
   })
 }
 
-test "a device that has uploaded nothing is listed with a null for its latest reading" {
+test "a device that has uploaded nothing is listed with a null for its latest reading, and silent" {
   with_server(() => {
     ann = add_household("ann")
     device = scene.add_device(ann, "T-1")
@@ -151,6 +153,7 @@ test "a device that has uploaded nothing is listed with a null for its latest re
       .put("starts_at", at("00:00"))
       .raw("ends_at", "null")
       .raw("latest_reading", "null")
+      .put("is_silent", true)
       .finish()
     expect ann.client.get("/devices").json_at("items") == "[{item}]"
   })
@@ -165,6 +168,7 @@ test "the latest reading goes by when it was taken, and not by what's uploaded a
     listed = ann.client.get("/devices")
     expect listed.json_at("items.0.latest_reading")
       == `{"taken_at":"2027-03-01T00:15:00.000Z","celsius":20.46}`
+    expect listed.json_at("items.0.is_silent") == "false"
 
     later = [("00:10:00", "18"), ("00:15:00", "25"), ("00:17:00", "null"), ("00:18:00", "200")]
     expect upload(device, later).int_at("added") == 1
@@ -182,11 +186,11 @@ test "the latest reading is the last in its minute, and is still shown once it's
     set_clock("00:49:59")
     expect glance(ann) == ["00:20:50.000=22.00"]
     set_clock("00:50:00")
-    expect glance(ann) == ["00:20:50.000=22.00"]
+    expect glance(ann) == ["00:20:50.000=22.00 silent"]
   })
 }
 
-test "a reading from a slightly fast clock is shown at once" {
+test "a reading from a slightly fast clock is shown at once, and isn't stale" {
   with_server(() => {
     ann = add_household("ann")
     device = scene.add_device(ann, "T-1")
@@ -206,7 +210,7 @@ test "each page has its own devices' latest readings, whatever rooms they're in"
     set_clock("00:20:00")
     expect glance(ann, "?limit=1") == ["00:10:00.000=20.00"]
     next = ann.client.get("/devices?limit=1").text_at("next")
-    expect glance(ann, "?limit=1&after={next}") == ["00:12:00.000=-3.50"]
+    expect glance(ann, "?limit=1&after={next}") == ["00:12:00.000=-3.50 silent"]
   })
 }
 
@@ -217,7 +221,7 @@ test "a seller and a buyer are each shown the latest reading from their own time
     set_clock("00:20:00")
     expect sell(ann, device, bo, "00:10").status() == 201
     _ = upload(device, [("00:09:59.999999", "7")])
-    expect (glance(ann), glance(bo)) == (["00:09:59.999=7.00"], ["none"])
+    expect (glance(ann), glance(bo)) == (["00:09:59.999=7.00"], ["none silent"])
     _ = upload(device, [("00:10:00", "8")])
     expect (glance(ann), glance(bo)) == (["00:09:59.999=7.00"], ["00:10:00.000=8.00"])
 
@@ -234,10 +238,20 @@ test "a device that was bought back shows one latest reading, and none from whil
     expect sell(ann, device, bo, "01:00").status() == 201
     expect sell(bo, device, ann, "02:00").status() == 201
     _ = upload(device, [("00:30:00", "7"), ("01:30:00", "8")])
-    expect glance(ann) == ["00:30:00.000=7.00", "00:30:00.000=7.00"]
+    expect glance(ann) == ["00:30:00.000=7.00 silent", "00:30:00.000=7.00 silent"]
     _ = upload(device, [("08:50:00", "9")])
     expect glance(ann) == ["08:50:00.000=9.00", "08:50:00.000=9.00"]
     expect glance(ann, "?limit=1") == ["08:50:00.000=9.00"]
-    expect glance(bo) == ["01:30:00.000=8.00"]
+    expect glance(bo) == ["01:30:00.000=8.00 silent"]
+  })
+}
+
+test "a sold device goes silent for its seller, though it still reads for its buyer" {
+  with_server(() => {
+    (ann, bo) = (add_household("ann"), add_household("bo"))
+    device = scene.add_device(ann, "T-1")
+    expect sell(ann, device, bo, "08:45").status() == 201
+    _ = upload(device, [("08:30:00", "7"), ("08:59:00", "8")])
+    expect (glance(ann), glance(bo)) == (["08:30:00.000=7.00 silent"], ["08:59:00.000=8.00"])
   })
 }
