@@ -50,6 +50,7 @@ fn replies_after(early: [Batch], late: [Batch]) -> List<Text> {
         "/rooms/{room}/history?{period}",
         "/rooms/{room}/report?{period}",
         "/devices/{devices[device].id}/readings",
+        "/devices",
       ] {
         reply = home.client.get(path)
         expect reply.status() == 200

@@ -1,8 +1,7 @@
 import keys
 import tasks
-import time
 import server/scenarios { Reply }
-import ./scene { Account, add_household, at, operator, sell, upload, with_server }
+import ./scene { Account, add_household, at, operator, sell, set_clock, upload, with_server }
 
 with scenarios
 with Keys, keys.KeyChecks = scene.fake_keys()
@@ -120,11 +119,6 @@ test "a household sells one device at most 100 times" {
 }
 
 // ## The latest reading
-
-// `to` is a time of day, such as "00:49:59", on the day that a scene starts.
-fn set_clock(to: Str) {
-  scenarios.move_clock((time.parse("2027-03-01T{to}Z") else panic("it's a time")) - Clock.now())
-}
 
 // Returns each item's latest reading, as in "00:15:00.000=20.46" or "none", and if it's silent.
 fn glance(home: Account, query: Str = "") -> List<Text> {

@@ -2,6 +2,7 @@
 // NOTES.md and calls none of the server's code. Times are minutes after midnight, and temperatures
 // are hundredths of a degree.
 import decimal
+import json
 import keys
 import time
 import server/scenarios { Reply }
@@ -17,6 +18,7 @@ type Which = Int where 0 <= it <= 1
 type Home = Int where 0 <= it <= 2
 type When = Int where 0 <= it < 12
 const minutes = 16
+type Now = Int where 0 <= it <= minutes
 const lifetimes = [3, 5]
 
 type Action =
@@ -446,6 +448,12 @@ fn Model.compare_records(self, world: World) {
   }
 }
 
+fn Model.readings_of(self, home: Int, device: Int) -> List<Taken> {
+  @readings.filter(
+    each => each.device == device and @owner_at(device, each.second / 60) == some(home)
+  )
+}
+
 fn Model.compare_readings(self, world: World, home: Int, device: Int) {
   reply = world.homes[home].client.get("/devices/{world.devices[device].id}/readings")
   if not @sales.any(sale => (sale.device, sale.buyer) == (device, home)) {
@@ -453,11 +461,36 @@ fn Model.compare_readings(self, world: World, home: Int, device: Int) {
     return
   }
 
-  theirs = @readings.filter(
-    each => each.device == device and @owner_at(device, each.second / 60) == some(home)
-  )
+  theirs = @readings_of(home, device)
   expect listed(reply, "items", ["celsius"])
     == theirs.sorted_by(each => each.second).map(each => decimal.text(each.celsius, 2))
+}
+
+// This turns the clock back to the middle of minute `now`, so that only some readings are stale.
+fn Model.compare_devices(self, world: World, now: Int) {
+  scene.set_clock("{clock(now)}:30")
+  for home, account in world.homes {
+    reply = account.client.get("/devices")
+    held = @sales.filter(sale => sale.buyer == home).sorted_by(sale => sale.id)
+    expect listed(reply, "items", ["ownership_id"]) == held.map(sale => "{sale.id}")
+    for i, sale in held {
+      theirs = @readings_of(home, sale.device)
+      latest = theirs.max_by(each => each.second)
+      shown = latest.map(
+        it => json.object()
+          .put(
+            "taken_at",
+            at(clock(it.second / 60)).replace(":00.", ":{(it.second % 60).zero_pad(2)}."),
+          )
+          .raw("celsius", decimal.text(it.celsius, 2))
+          .finish()
+      )
+      expect reply.json_at("items.{i}.latest_reading") == (shown else "null")
+
+      is_silent = theirs.all(each => each.second / 60 + lifetimes[sale.device] <= now)
+      expect reply.json_at("items.{i}.is_silent") == "{is_silent}"
+    }
+  }
 }
 
 // Both devices start in the first household's first room, with readings for the actions to disturb.
@@ -496,7 +529,7 @@ fn play(actions: [Action]) -> (World, Model) {
 }
 
 // A report that starts a week before `join` goes on to its second load of readings at that minute.
-test "the server agrees with a plain model" (actions: Actions, from: When, join: When) {
+test "the server agrees with a plain model" (actions: Actions, from: When, join: When, now: Now) {
   set_time_limit(5m)
   with_server(() => {
     (world, model) = play(actions)
@@ -510,6 +543,7 @@ test "the server agrees with a plain model" (actions: Actions, from: When, join:
     }
 
     model.compare_repairs(world)
+    model.compare_devices(world, now)
   })
 }
 
@@ -532,7 +566,10 @@ const trades: List<Action> = [
 
 // The model forgets a record that no longer stands, so it shows what a household would have seen if
 // the rest had been made rightly in the first place.
-test "after any corrections, the server agrees with the records that still stand" (rounds: Rounds) {
+test "after any corrections, the server agrees with the records that still stand" (
+  rounds: Rounds,
+  now: Now,
+) {
   set_time_limit(5m)
   with_server(() => {
     (world, traded) = play(trades)
@@ -552,6 +589,7 @@ test "after any corrections, the server agrees with the records that still stand
 
     model.compare_records(world)
     model.compare_repairs(world)
+    model.compare_devices(world, now)
   })
 }
 

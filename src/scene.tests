@@ -3,6 +3,7 @@
 import json
 import keys { FakeKeys }
 import sql
+import time
 import server/db { Schema }
 import server/scenarios { Reply, TestClient, as_user }
 import server/test_db
@@ -52,6 +53,11 @@ pub fn run_sql(statement: Sql) {
 
 // Returns a time of day, such as "06:30", on the day that a scene starts.
 pub fn at(time: Str) -> Text { "2027-03-01T{time}:00.000Z" }
+
+// `to` is a time of day, such as "00:49:59", on the day that a scene starts.
+pub fn set_clock(to: Str) {
+  scenarios.move_clock((time.parse("2027-03-01T{to}Z") else panic("it's a time")) - Clock.now())
+}
 
 // The owner has had it since midnight.
 pub fn add_device(owner: Account, serial: Str, stale_after: Int = 30) -> Account {
