@@ -117,8 +117,38 @@ data ListedDevice {
 
 ListedDevice is Json { writes_null = true }
 
+spec fn LatestReading.is_own(self, found: access.Latest, home: Household, device_id: Uuid) -> Bool {
+  @taken_at == found.taken_at
+    and @celsius == found.celsius
+    and found.taken_by == device_id
+    and found.held.device_id == device_id
+    and found.held.household_id == home.id()
+    and found.held.starts_at <= @taken_at
+    and if found.held.ends_at is some(end) { @taken_at < end }
+}
+
 // A device that was sold and bought back is listed twice, with the same reading.
 fn list_devices(home: Household, edit tx: Tx, paging: Paging) -> Page<ListedDevice> {
+  // Each reading was taken by that item's device while this household owned it.
+  claim if succeeds {
+    any access.latest_seen_by(_, _, _) returned loaded {
+      every item in result.items {
+        if item.latest_reading is some(shown) {
+          any found in loaded { shown.is_own(found, home, item.owned.value.device_id) }
+        }
+      }
+    }
+  }
+
+  // Each item is judged by the reading that it shows, and by its own device's lifetime.
+  claim if succeeds {
+    any Clock.now() returned now {
+      every item in result.items {
+        item.is_silent == is_silent(item.latest_reading, item.owned.value.stale_after_minutes, now)
+      }
+    }
+  }
+
   rows: sql.Rows<OwnedDevice> = """
     select ownership.id as ownership_id, device_id, serial, stale_after_minutes, starts_at, ends_at
     from {access.own_ownerships(home)}
@@ -140,11 +170,35 @@ fn list_devices(home: Household, edit tx: Tx, paging: Paging) -> Page<ListedDevi
 }
 
 fn is_silent(latest: LatestReading?, stale_after: Int, now: Moment) -> Bool {
+  claim if latest is none { result }
+  claim if latest is some(it) {
+    result
+      == (now.micros() >= (it.taken_at.micros().floor_div(60_000_000) + stale_after) * 60_000_000)
+  }
+
+  // The harm: a flat battery goes unnoticed for longer than the device's lifetime, or a reading
+  // that's brand new or from a fast clock raises a false alarm.
+  claim if latest is some(it) and now.micros() - it.taken_at.micros() >= stale_after * 60_000_000 {
+    result
+  }
+
+  claim if latest is some(it) and stale_after >= 1 and it.taken_at >= now { not result }
+
   reading = latest else return true
   dates.minute_of(now) - dates.minute_of(reading.taken_at) >= stale_after
 }
 
 fn latest_readings(home: Household, edit tx: Tx, device_ids: [Uuid]) -> Map<Uuid, LatestReading> {
+  claim if succeeds {
+    any access.latest_seen_by(_, _, _) returned loaded {
+      every device_id: Uuid {
+        if result.get(device_id) is some(shown) {
+          any found in loaded { shown.is_own(found, home, device_id) }
+        }
+      }
+    }
+  }
+
   var latest = Map<Uuid, LatestReading>()
   for found in access.latest_seen_by(home, edit tx, device_ids) {
     // A proof can't see what a statement returns, so a slip in the SQL would otherwise be a leak.
