@@ -79,7 +79,7 @@ support's routes too.
 | Device | `POST /readings` | `readings`, each with `taken_at` and `celsius`. Gives `added`, `duplicates` and `rejected` |
 | Household | `GET /household` | Gives its id, which a seller needs |
 | | `GET`, `POST /rooms`, `PATCH /rooms/:id` | `name`, `comfort_low` (18), `comfort_high` (24) |
-| | `GET /devices` | Gives each device that it has owned, and when |
+| | `GET /devices` | Gives each device that it has owned, and when, with its `latest_reading` and `is_silent` |
 | | `GET`, `POST /devices/:id/placements` | `room_id` or null, `starts_at` |
 | | `POST /devices/:id/transfers` | The buyer's `household_id`, `starts_at` |
 | | `GET /devices/:id/readings` | Gives those taken while it owned the device |
@@ -94,6 +94,15 @@ support's routes too.
 | | `POST /support/devices/:id/transfers` | A missed sale's `household_id`, `starts_at`, `reason`. 409 `out_of_order` before the first ownership, `minute_taken` where one starts, or `same_owner` |
 | | `POST /support/placements/:id/cancel`, `/support/main-sensors/:id/cancel` | `reason`. The one before it runs on |
 | | `GET /support/repairs` | Gives the log of repairs and corrections, newest first |
+
+Each item in a household's `GET /devices` shows whether its sensor still works:
+- `latest_reading` has the `taken_at` and `celsius` of the last item in the household's list of that
+  device's readings, or is null if that's empty. So it goes by `taken_at`, whatever room the device
+  is in, and is never from another owner's time. A device that was bought back is listed once for
+  each ownership, with the same reading.
+- `is_silent` is true if that's null or stale, which it is from `stale_after_minutes` after the start
+  of the minute in which it was taken. A stale reading is still shown, and one from a slightly fast
+  clock is shown at once. A device that's been sold goes silent for its seller, even if it works.
 
 Each of support's POSTs is a correction, and replies 201 with its entry in the log. Every entry has
 `id`, `action`, `kind`, `reason`, `made_by` and `made_at`. A repaired date's action is `move`, and it
@@ -170,14 +179,20 @@ same household, and a household's own always are, unless it loses that ownership
 a reassignment to the owner before. Finding those ownerships and that owner, saving the result, and
 which of two placements for one minute stays are only tested.
 
+**Proved,** given the reading that an item in the list of devices shows: it's silent just when it has
+none, or that one is stale by its own device's `stale_after_minutes`. Finding the latest reading, and
+showing one whenever there is one, are only tested.
+
 The proofs cover calls that return. They can't see which rows a SQL statement reads or writes, and
 they stop at the reply's record, before it's turned into JSON. When a reading was taken is always
 what its device said.
 
 **Checked on every call:** each item in a device's raw list of readings is tested against the
 ownerships that were loaded, and each of those has to be the caller's. If one fails, the reply is a
-500. It's proved that no list gets past that check. The compiler checks that only this list,
-histories and reports use the query for a household's readings, and only an upload uses a device's.
+500. Each latest reading in the list of devices is tested in the same way, against the ownership that
+was loaded with it. It's proved that neither list gets past its check. The compiler checks that only
+the raw list, histories and reports use the query for a household's readings, only the list of
+devices uses the one for the latest, and only an upload uses a device's.
 
 **Checked by the database** on every write:
 - A device has one owner at a time, is placed only in the rooms of the household that placed it,
@@ -196,7 +211,8 @@ uploads, which reason a rejection gives, which repairs and corrections are allow
 names the real caller, the health check, and callers acting at once.
 - src/model.tests compares the whole server with a slow model of the rules, on generated moves,
   sales, main sensors, uploads, repairs and corrections. The model only knows the records that still
-  stand. That includes the log, and reports that cross from one week's load to the next.
+  stand. That includes the log, the list of devices, and reports that cross from one week's load to
+  the next.
 - src/corrections.tests draws corrections, sales and placements that arrive at once, and
   test/races.py sends them to the built program from 16 callers.
 - src/privacy.tests runs two services that differ only in one owner's readings, rooms, placements
@@ -208,8 +224,12 @@ names the real caller, the health check, and callers acting at once.
 - src/main.tests takes the database away in several ways, and times `/healthz`. test/outage.py does
   so with the built program, while 700 uploads wait.
 - test/largest.py runs a year of readings through the built program, and the longest numbers.
+- test/latest.py times the list of devices over a year of readings, whether they're the household's
+  or another owner's, and with a full page.
 - test/busiest.py fills the quotas of sales, placements and main sensors, and times each read
   and the largest corrections.
 
 A year's report takes about a second for each sensor that reads once a minute. Joining two
-ownerships that each have 10,000 placements takes about 2 seconds.
+ownerships that each have 10,000 placements takes about 2 seconds. The list of devices takes a few
+milliseconds however many readings there are, and about 25 for a page of 1,000. That grows to about a
+second if every one of those devices has been sold and bought back 100 times.
