@@ -151,48 +151,50 @@ other way, or has over 1,000 readings, gets 400. One of over 256 KiB gets 413.
   either: one that buys a device back waits longer for its readings if many were taken in between.
 
 ## What's proved, and what's tested
-**Proved,** of the readings and dates that were loaded for a room:
-- A minute's reading was taken while the household owned the device, isn't stale, and comes from a
-  sensor that has stayed in the room since then and hasn't been sold.
-- No minute depends on a reading that was taken for another owner, even if one was loaded.
-- The main sensor's reading is used if it has one that counts, and otherwise the newest that does.
-  A tie goes to the sensor that was loaded first. A minute is unknown only if none counts.
-- A history's stretches run from `from` to `until`, with no hole or overlap. Each minute shows the
-  temperature, device and `is_main` that were chosen for it, and no stretch is split in two.
-- Each minute of a report has the temperature that was chosen for it, from a load of that room that
-  covers it. Measured and unknown minutes add up exactly to the period requested.
-- A report's gaps are exactly the unknown minutes, and the minutes too cold and too warm are counted
-  exactly, by that room's range. The average and the hours are right to the nearest hundredth.
+The proofs are about what the program works out, in calls that succeed. **Reading the request,
+loading the right records, saving the result and writing the reply are only tested.** So each rule
+here holds of the records that were loaded. When a reading was taken is always what its device said.
 
-**Proved,** given the moments that were found stored: an upload picks one reading to add for each
-new moment that has a plausible one, wherever that is in the batch, and picks no others. It rejects
-just those that aren't plausible, and its three counts add up to the batch.
+**Proved of a room's history and report:**
+- A minute's reading was taken while the household owned the device, and isn't stale. Its sensor has
+  stayed in the room since then, and hasn't been sold. Readings taken for another owner change nothing.
+- The main sensor's reading is used if it has one that counts. Otherwise one from the latest minute
+  is, and a minute is unknown only if no reading counts.
+- A history covers the period with no hole or overlap. Each minute shows that reading's temperature,
+  device and `is_main`, and no stretch is split in two.
+- A report chooses each minute's reading by the same rules. Its measured and unknown minutes add up
+  exactly to the period, and its gaps are exactly the unknown minutes.
+- The minutes too cold and too warm are counted exactly, by that room's range. The average and the
+  hours are right to the nearest hundredth.
 
-**Proved,** given a number's sign, digits and exponent: the range is judged on its exact value, and
-the temperature that's picked is its nearest hundredth, with a tie going to the even one. Finding
-those parts in the JSON is only tested, and so is a null, quotes or a wild number not getting 400.
+**Proved of an upload:**
+- A reading is rejected just when it's from before 2000, over 5 minutes ahead, null, or outside -100
+  to 150 °C before rounding.
+- Of the rest, exactly one is added for each moment that has no reading yet, and no others are. That
+  it's the first, if a batch has two for one moment, is only tested.
+- Its temperature is rounded to the nearest hundredth, with a tie going to the even one.
+- The added, duplicate and rejected readings add up to the batch.
 
-**Proved,** given an ownership and those on either side of it: a reassignment or a missed sale gives
-the named household just the time in question, and every other moment keeps its owner. That time is
-joined with the household's own on either side. Placements are only passed to an ownership of the
-same household, and a household's own always are, unless it loses that ownership. A cancelled sale is
-a reassignment to the owner before. Finding those ownerships and that owner, saving the result, and
-which of two placements for one minute stays are only tested.
+**Proved of the new ownerships that are worked out for a correction:**
+- The new owner gets just the time in question, and every other moment keeps its owner. That time is
+  joined with their own on either side.
+- Placements never pass to another household, and a household keeps its own unless it loses that
+  ownership. Which of two for one minute stays is only tested.
 
-**Proved,** given the reading that an item in the list of devices shows: it's silent just when it has
-none, or that one is stale by its own device's `stale_after_minutes`. Finding the latest reading, and
-showing one whenever there is one, are only tested.
+That a correction is worked out for the household and date that support named, or for the owner
+before when a sale is cancelled, is only tested. So are ordinary sales and repairs of dates.
 
-The proofs cover calls that return. They can't see which rows a SQL statement reads or writes, and
-they stop at the reply's record, before it's turned into JSON. When a reading was taken is always
-what its device said.
+**Proved of the list of devices:** an item is silent just when it shows no reading, or the one that
+it shows is stale by its `stale_after_minutes`. Finding the latest reading, and showing one whenever
+there is one, are only tested.
 
-**Checked on every call:** each item in a device's raw list of readings is tested against the
-ownerships that were loaded, and each of those has to be the caller's. If one fails, the reply is a
-500. Each latest reading in the list of devices is tested in the same way, against the ownership that
-was loaded with it. It's proved that neither list gets past its check. The compiler checks that only
-the raw list, histories and reports use the query for a household's readings, only the list of
-devices uses the one for the latest, and only an upload uses a device's.
+**Checked on every call:** each reading in a device's list of readings, and each `latest_reading`, has
+to fall within one of the caller's own ownerships of that device, or the reply is a 500. It's proved
+that neither list gets past this check. Histories and reports have no such check, so it's only tested
+that the ownerships they load are the caller's.
+
+**Checked by the compiler:** only those two lists, histories and reports use the queries for a
+household's readings, and only an upload uses a device's.
 
 **Checked by the database** on every write:
 - A device has one owner at a time, is placed only in the rooms of the household that placed it,
@@ -204,11 +206,11 @@ devices uses the one for the latest, and only an upload uses a device's.
   entry keeps it as it was. A placement never passes to another household. The log is never edited
   or cut. A missed sale after the last one looks like any sale, so its entry is only tested.
 
-**Only tested:** loading the right readings and dates, which includes taking the last reading in a
-minute, the order of tied sensors, and leaving out minutes that haven't begun. Also that the raw
-list leaves nothing out, which way a half rounds in a report, who may call what, reading and storing
-uploads, which reason a rejection gives, which repairs and corrections are allowed, that the log
-names the real caller, the health check, and callers acting at once.
+**Also only tested:** taking the last reading in a minute, which of two tied sensors is used, leaving
+out minutes that haven't begun, and which way a half rounds in a report. So are reading a number's
+digits from the JSON, a null or a wild number not blocking its batch, and which reason a rejection
+gives. So are the list of readings leaving nothing out, who may call what, which repairs and
+corrections are allowed, the log naming the real caller, the health check, and callers acting at once.
 - src/model.tests compares the whole server with a slow model of the rules, on generated moves,
   sales, main sensors, uploads, repairs and corrections. The model only knows the records that still
   stand. That includes the log, the list of devices, and reports that cross from one week's load to
