@@ -1,12 +1,7 @@
 # Notes
 
 ## Open questions
-- **What should the list of devices show for a device that has changed hands?** The ticket asks for
-  "the latest reading", and doesn't mention sales. Rule 1 outranks it, so a household is shown the
-  latest that was taken while it owned the device. A sold device therefore goes silent for its
-  seller even though it works, and is silent for its buyer until it takes a reading for them.
-- **Should each item of a device that was bought back have its own latest reading?** For now they all
-  show the same one, which is the last in the household's list of that device's readings.
+None.
 
 ## Rules that must always hold
 1. My household sees only readings taken while we owned the device, whenever they were uploaded.
@@ -44,6 +39,9 @@
 - In the list of devices, the latest reading goes by `taken_at`, and is shown even if it's stale or
   from a fast clock. A device is silent if there's none, or it's stale. A move or a sale doesn't make
   it stale any sooner.
+- A sold device goes silent for its seller even though it works, and is silent for its buyer until it
+  takes a reading for them.
+- Each item of a device that was bought back shows the same latest reading.
 - Without a main sensor's reading, the one from the latest minute is used. A tie goes to the device
   that the household has owned longer, and then to the one that was recorded first.
 - Every placement is a move, even into the same room, so the readings before it stop counting.

@@ -136,12 +136,17 @@ other way, or has over 1,000 readings, gets 400. One of over 256 KiB gets 413.
 - **A sale needs only the seller's word.** Anyone who has a household's id can give it a device. If
   a sale isn't recorded, or names the wrong buyer, the readings go to the recorded owner until
   support corrects it. What's been seen by then can't be taken back.
+- **Only support can take an unwanted device off a household's list,** by cancelling or reassigning
+  that ownership. It's still listed if the household passes it on.
 - **Support now controls who sees what.** No route shows them a temperature, but they can give any
   part of a device's past to any household, including a friend's or their own. No household has to
   agree, or is told. So give that role with care, and read the log.
 - **A correction to an owner can't be fully undone.** The placements that a household loses don't
   come back with the ownership, so it has to record them again. No route shows them, but the table
   `lost_placement` keeps a copy of each, with its entry's id.
+- **After taking a device from a household, support should check its choices of main sensor.** A
+  choice of that device stays, and still ends the one before it, so the room may show a spare in place
+  of its real main sensor until that choice is cancelled.
 - **A device's token outlasts a sale,** so the operator holds and installs it, and households
   shouldn't have it. Whoever has it can add false readings, even in another owner's time, and test
   whether a moment has a reading, but can't learn a temperature. If it leaks, the operator replaces
