@@ -1,0 +1,174 @@
+// A placement goes by its date, however and whenever the sales around it were recorded.
+import keys
+import sql
+import server/db { Schema }
+import server/scenarios { Reply }
+import server/test_db
+import ./database
+import ./main
+import ./scene { Account, add_room, at, ownership, place, reassign, record_sale, repair, sell }
+
+with scenarios
+with Keys, keys.KeyChecks = scene.fake_keys()
+
+data Start { ann: Account, bob: Account, sam: Account, device: Account, nursery: Int, garage: Int }
+
+fn upload_four(device: Account) {
+  readings = [("00:05:00", "20"), ("00:15:00", "25"), ("00:22:00", "15"), ("00:35:00", "10")]
+  expect scene.upload(device, readings).int_at("added") == 4
+}
+
+// Ann has placed T-1 in her nursery at 00:00, and her garage at 00:30. Sam is in support.
+fn with_garage(check: fn(Start)) {
+  scene.with_server(() => {
+    (ann, bob) = (scene.add_household("ann"), scene.add_household("bob"))
+    device = scene.add_device(ann, "T-1")
+    (nursery, garage) = (add_room(ann, "Nursery"), add_room(ann, "Garage"))
+    _ = (place(ann, device, nursery, "00:00"), place(ann, device, garage, "00:30"))
+    upload_four(device)
+    expect (minutes(ann, nursery), minutes(ann, garage)) == (25, 25)
+    check(Start { ann, bob, sam: scene.add_support("sam"), device, nursery, garage })
+  })
+}
+
+fn report(home: Account, room: Int) -> Reply {
+  home.client.get("/rooms/{room}/report?from={at("00:00")}&until={at("01:00")}")
+}
+
+fn minutes(home: Account, room: Int) -> Int { report(home, room).int_at("measured_minutes") }
+fn average(home: Account, room: Int) -> Text { report(home, room).json_at("average_celsius") }
+
+// Returns that field of each placement that the household lists.
+fn placed(home: Account, device: Account, field: Str) -> List<Int> {
+  listed = home.client.get("/devices/{device.id}/placements")
+  List.filled_by(listed.int_at("items.size"), i => listed.int_at("items.{i}.{field}"))
+}
+
+test "a placement still counts after support records a loan, and can move to either side of it" {
+  with_garage(start => {
+    Start { ann, bob, sam, device, nursery, garage } = start
+    ids = placed(ann, device, "id")
+    _ = record_sale(sam, device, bob, at("00:10"))
+    back = record_sale(sam, device, ann, at("00:20")).int_at("after.1.id")
+    expect (minutes(ann, nursery), minutes(ann, garage), average(ann, garage)) == (5, 25, "10.00")
+    expect placed(ann, device, "id") == ids and placed(ann, device, "ownership_id") == [1, back]
+    expect bob.client.get("/devices/{device.id}/readings").int_at("items.size") == 1
+    expect placed(bob, device, "id").is_empty()
+
+    record = "placements/{ids[1]}"
+    expect repair(sam, record, "00:21").int_at("ownership_id") == back
+    expect (minutes(ann, garage), average(ann, garage)) == (38, "11.71")
+    for (time, code) in [("00:15", "not_owned_then"), ("00:00", "minute_taken")] {
+      refused = repair(sam, record, time)
+      expect (refused.status(), refused.text_at("code")) == (409, code)
+    }
+
+    moved = repair(sam, record, "00:08")
+    expect (moved.status(), moved.int_at("ownership_id")) == (200, 1)
+    expect (minutes(ann, nursery), minutes(ann, garage)) == (3, 0)
+  })
+}
+
+test "a placement still counts after the households record a loan late, and can be replaced" {
+  with_garage(start => {
+    Start { ann, bob, device, garage, .. } = start
+    _ = (sell(ann, device, bob, "00:10"), sell(bob, device, ann, "00:20"))
+    expect minutes(ann, garage) == 25
+
+    attic = add_room(ann, "Attic")
+    _ = place(ann, device, attic, "00:30")
+    expect (placed(ann, device, "id").size, minutes(ann, attic), minutes(ann, garage)) == (2, 25, 0)
+  })
+}
+
+test "as a loan's dates are moved, a placement counts whenever its household owned the device" {
+  with_garage(start => {
+    Start { ann, bob, sam, device, garage, .. } = start
+    _ = (sell(ann, device, bob, "00:40"), sell(bob, device, ann, "00:50"))
+    expect minutes(ann, garage) == 5
+    for (sale, time, expected) in [
+      (1, "00:10", 0),
+      (2, "00:32", 0),
+      (2, "00:30", 25),
+      (2, "00:50", 0),
+      (1, "00:40", 5),
+    ] {
+      expect repair(sam, ownership(sam, device, sale), time).status() == 200
+      expect minutes(ann, garage) == expected
+    }
+  })
+}
+
+test "a placement joins an ownership that's reassigned to its household, and is lost with it" {
+  with_garage(start => {
+    Start { ann, bob, sam, device, nursery, garage } = start
+    cat = scene.add_household("cat")
+    _ = (sell(ann, device, bob, "00:10"), sell(bob, device, cat, "00:20"))
+    expect placed(cat, device, "id").is_empty()
+
+    sale = ownership(sam, device, 2)
+    expect reassign(sam, sale, ann).status() == 201
+    expect minutes(ann, garage) == 25
+    for home in [cat, ann] { expect reassign(sam, sale, home).status() == 201 }
+    expect minutes(ann, garage) == 0 and placed(ann, device, "room_id") == [nursery]
+  })
+}
+
+// Upgrades a database in which Ann lent T-1 to Bob from 00:10 to 00:20, so that her ownerships are
+// 1 and 3. Her rooms are 1 to 3. `check` is given Ann, Bob and the device.
+fn after_upgrade(more: [Sql], check: fn(Account, Account, Account)) {
+  steps_before = 45  // The last is the drop of "placement_is_the_same".
+  inserts: List<Sql> = [
+    """
+      insert into account (id, name, role) values
+        ('00000000-0000-4000-8000-000000000001', 'ann', 'household'),
+        ('00000000-0000-4000-8000-000000000002', 'bob', 'household'),
+        ('00000000-0000-4000-8000-000000000003', 'T-1', 'device')
+      """,
+    "insert into device select id, name, 30 from account where role = 'device'",
+    """
+      insert into room (id, household_id, name, comfort_low, comfort_high)
+      select n, id, 'Old', 18, 24 from account, generate_series(1, 3) n where name = 'ann'
+      """,
+    """
+      insert into ownership (device_id, household_id, starts_at, ends_at)
+      select device.id, account.id, since, lead(since) over (order by since)
+      from device, account join (values
+        ('ann', timestamptz '2027-03-01T00:00Z'), ('bob', '2027-03-01T00:10Z'), ('ann', '2027-03-01T00:20Z')
+      ) sale (name, since) using (name)
+      order by since
+      """,
+  ]
+  test_db.run(main.main, database.Migrations.steps[..steps_before], inserts: inserts + more, () => {
+    check(
+      scene.signed_in("ann", "00000000-0000-4000-8000-000000000001"),
+      scene.signed_in("bob", "00000000-0000-4000-8000-000000000002"),
+      scene.signed_in("T-1", "00000000-0000-4000-8000-000000000003"),
+    )
+  })
+}
+
+const nursery_and_garage: Sql = """
+  insert into placement (household_id, ownership_id, room_id, starts_at)
+  select household_id, 1, id, timestamptz '2027-03-01T00:00Z' + (id - 1) * interval '30 minutes'
+  from room where id < 3
+  """
+
+test "a placement that a loan had blanked counts after the upgrade" {
+  after_upgrade([nursery_and_garage], (ann, _, device) => {
+    upload_four(device)
+    expect minutes(ann, 2) == 25
+  })
+}
+
+test "a blanked placement that had been recorded again is replaced by the upgrade" {
+  attic: Sql = """
+    insert into placement (household_id, ownership_id, room_id, starts_at)
+    select household_id, 3, id, '2027-03-01T00:30Z' from room where id = 3
+    """
+  after_upgrade([nursery_and_garage, attic], (ann, _, device) => {
+    upload_four(device)
+    expect placed(ann, device, "room_id") == [1, 3]
+    expect (minutes(ann, 3), minutes(ann, 2)) == (25, 0)
+  })
+}
