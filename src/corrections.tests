@@ -440,6 +440,7 @@ test "a device has one owner at a time, whatever corrections, sales and placemen
   with_server(() => {
     (homes, sam) = (["ann", "bob", "cat"].map(name => add_household(name)), add_support("sam"))
     device = add_device(homes[0], "T-1")
+    for time in ["03:00", "08:00"] { expect place(homes[0], device, none, time).status() == 201 }
     for (seller, buyer, time) in [(0, 1, "02:00"), (1, 0, "04:00"), (0, 2, "06:00")] {
       expect sell(homes[seller], device, homes[buyer], time).status() == 201
       expect place(homes[buyer], device, none, time).status() == 201
@@ -455,6 +456,20 @@ test "a device has one owner at a time, whatever corrections, sales and placemen
     for i in 0..last {
       expect found.text_at("items.{i}.ends_at") == found.text_at("items.{i + 1}.starts_at")
       expect found.text_at("items.{i}.household_id") != found.text_at("items.{i + 1}.household_id")
+    }
+
+    // No placement is left out of an ownership that its household had at its date.
+    for home in homes {
+      placed = home.client.get("/devices/{device.id}/placements")
+      if placed.status() == 404 { continue }
+      for p in 0..placed.int_at("items.size") {
+        date = placed.text_at("items.{p}.starts_at")
+        starts = List.filled_by(last + 1, i => found.text_at("items.{i}.starts_at"))
+        then = starts.find_last_where(start => start <= date) else continue
+        if found.text_at("items.{then}.household_id") == home.id {
+          expect placed.int_at("items.{p}.ownership_id") == found.int_at("items.{then}.id")
+        }
+      }
     }
 
     for home in homes {

@@ -172,3 +172,69 @@ test "a blanked placement that had been recorded again is replaced by the upgrad
     expect (minutes(ann, 3), minutes(ann, 2)) == (25, 0)
   })
 }
+
+// T-1 changes hands every 10 minutes until 00:50, so Ann's ownerships are 1, 3 and 5. In each of
+// those spells, every choice among the three has placements for some one minute. Bob's first
+// ownership has one for every minute, and so has Ann's of another device.
+const every_mix: List<Sql> = [
+  """
+    with sold as (update ownership set ends_at = '2027-03-01T00:30Z' where id = 3)
+    insert into ownership (device_id, household_id, starts_at, ends_at)
+    select device.id, account.id, since, lead(since) over (order by since)
+    from device, account join (values
+      ('bob', timestamptz '2027-03-01T00:30Z'), ('ann', '2027-03-01T00:40Z'), ('bob', '2027-03-01T00:50Z')
+    ) sale (name, since) using (name)
+    order by since
+    """,
+  "insert into account (name, role) values ('T-2', 'device')",
+  "insert into device select id, name, 30 from account where name = 'T-2'",
+  """
+    insert into ownership (device_id, household_id, starts_at)
+    select device.id, account.id, '2027-03-01T00:00Z' from device, account
+    where serial = 'T-2' and name = 'ann'
+    """,
+  """
+    insert into placement (id, household_id, ownership_id, starts_at)
+    select minute * 10 + id, household_id, id, timestamptz '2027-03-01T00:00Z' + minute * interval '1 minute'
+    from ownership, generate_series(0, 59) minute
+    where (id in (2, 7) or id in (1, 3, 5) and (minute % 10) & (1 << (id::int / 2)) > 0)
+    """,
+]
+
+// `spells` has, for each ten minutes, the household's ownership then, if it has one. `stored` are
+// the ownerships in which `every_mix` has its placements for a minute, oldest first.
+fn expect_by_date(home: Account, device: Account, spells: [Int?], stored: fn(Int) -> List<Int>) {
+  var ids = List<Int>(), ownerships = List<Int>()
+  for minute in 0..60 {
+    (all, held) = (stored(minute), spells[minute / 10])
+    for was in all.last_items(if held is none { all.size } else { 1 }) {
+      ids.push(minute * 10 + was)
+      ownerships.push(held else was)
+    }
+  }
+
+  expect placed(home, device, "id") == ids
+  expect placed(home, device, "ownership_id") == ownerships
+}
+
+fn anns_at(minute: Int) -> List<Int> {
+  [1, 3, 5].filter(id => ((minute % 10) >> (id / 2)) % 2 == 1)
+}
+
+test "any stored placements go by their dates at the upgrade, or once that time is the household's" {
+  after_upgrade(every_mix, (ann, bob, device) => {
+    sam = scene.add_support("sam")
+    expect_by_date(ann, device, [1, none, 3, none, 5, none], anns_at)
+    expect_by_date(bob, device, [none, 2, none, 4, none, 6], _ => [2])
+
+    expect sell(bob, device, ann, "00:51").status() == 201
+    expect_by_date(ann, device, [1, none, 3, none, 5, 8], anns_at)
+    expect repair(sam, "ownerships/2", "00:19").status() == 200
+    expect repair(sam, "ownerships/5", "00:31").status() == 200
+    expect_by_date(ann, device, [1, 1, 3, 5, 5, 8], anns_at)
+    expect test_db.rows("select 1 from placement where ownership_id = 7").size == 60
+
+    // Each spell had 13 of Ann's, for 8 minutes, and there's a copy of those that were replaced.
+    expect test_db.rows("select 1 from lost_placement").size == 6 * 5
+  })
+}

@@ -195,10 +195,9 @@ fn Model.act(edit self, world: World, action: Action) {
       if @moves.is_empty() { return }
       index = pick % @moves.size
       move = @moves[index]
-      fits = @sale_at(@sale(move.sale).device, minute) == some(move.sale)
-        and not @moves.any(
-          other => other != move and (other.sale, other.minute) == (move.sale, minute)
-        )
+      sale = @sale(move.sale)
+      fits = @owner_at(sale.device, minute) == some(sale.buyer)
+        and @moves_for(sale.buyer, sale.device, minute).all(other => other == move)
       reply = scene.repair(world.staff, "placements/{move.id}", clock(minute))
       expect reply.status() == if fits { 200 } else { 409 }
       if fits {
@@ -225,6 +224,32 @@ fn Model.act(edit self, world: World, action: Action) {
       }
     }
   }
+
+  @go_by_dates()
+}
+
+fn Model.moves_for(self, home: Int, device: Int, minute: Int) -> List<Move> {
+  @moves.filter(move => {
+    sale = @sale(move.sale)
+    (sale.buyer, sale.device, move.minute) == (home, device, minute)
+  })
+}
+
+// If a placement's household owns the device at that minute, it belongs to that ownership. Of two
+// for one minute, the later ownership's stays.
+fn Model.go_by_dates(edit self) {
+  var standing = List<Move>()
+  for move in @moves {
+    Sale { device, buyer, .. } = @sale(move.sale)
+    if @sale_at(device, move.minute) is some(sale) and @sale(sale).buyer == buyer {
+      last = @moves_for(buyer, device, move.minute).max_by(each => @sale(each.sale).minute)
+      if last == some(move) { standing.push(Move { ..move, sale }) }
+    } else {
+      standing.push(move)
+    }
+  }
+
+  @moves = standing
 }
 
 // Two ownerships in a row by one household become one, and the later one's placements prevail.
@@ -305,6 +330,7 @@ fn Model.correct(edit self, world: World, correction: Correction) {
   earlier = copy self
   (action, kind) = @amend(world, correction) else return
   @join_sales()
+  @go_by_dates()
   (was, now) = (earlier.records(world, kind), @records(world, kind))
   (before, after) = (was.filter(each => not now.has(each)), now.filter(each => not was.has(each)))
   @log.push(:corrected(Corrected { action, kind, before, after }))
@@ -542,13 +568,14 @@ test "the server agrees with a plain model" (actions: Actions, from: When, join:
       }
     }
 
+    model.compare_records(world)
     model.compare_repairs(world)
     model.compare_devices(world, now)
   })
 }
 
-// The first device goes there and back twice. Its first owner has placements for one minute in two
-// of her ownerships, and one that's outside its own.
+// The first device goes there and back twice. Its first owner's placement for minute 10 ends
+// up in her second ownership, and in the other household's time.
 const trades: List<Action> = [
   :place(0, 1, 7),
   :place(0, 1, 10),
@@ -574,6 +601,14 @@ test "after any corrections, the server agrees with the records that still stand
   with_server(() => {
     (world, traded) = play(trades)
     var model = traded
+
+    // A database from before placements went by their dates can have two for one minute.
+    scene.run_sql("""
+      insert into placement (id, household_id, ownership_id, starts_at)
+      select 1, household_id, id, '2027-03-01T00:10Z' from ownership where id = 6
+      """)
+    model.moves.push(Move { id: 1, sale: 6, room: none, minute: 10 })
+
     for (action, correction) in rounds {
       model.correct(world, correction)
       model.act(world, action)
