@@ -24,6 +24,8 @@ None.
 11. A device's latest reading is the same whichever order its readings arrived in, as long as it
     gives one temperature for each moment.
 12. My list of devices stays quick, however many readings they have piled up.
+13. A placement that stands counts whenever my household owned the device at its date, in whatever
+    order the sales, repairs and corrections were recorded. It never passes to another household.
 
 ## Other rules
 - The device's `taken_at` decides whose a reading is, and when it arrived doesn't.
@@ -46,15 +48,18 @@ None.
   that the household has owned longer, and then to the one that was recorded first.
 - Every placement is a move, even into the same room, so the readings before it stop counting.
 - A household that gains a new ownership, by a sale or a correction, has the device in no room until
-  it places it.
+  its first placement in that time, whenever that was recorded.
+- A placement belongs to its household's ownership at its date, and keeps its id. One that's dated in
+  someone else's time stays with the ownership that last had it. Of two for a minute that becomes the
+  household's, the later ownership's stays, and the other is lost.
 - A placement or a choice of main sensor replaces any other for the same minute.
 - A main sensor has to be owned when it's chosen, and is only preferred while it's in the room.
 - A recorded date is from 2000 on, and no later than the end of the current minute.
 - A sale can be backdated to any minute after the seller got the device. A former owner can still
   read and place the device for the time that it was theirs.
 - A repair can't change the order of a device's owners, or move a placement or a main sensor to a
-  time when the household didn't own the device. Repairing a sale leaves placements' dates alone, and
-  whatever part of one falls outside its ownership doesn't count.
+  time when the household didn't own the device. Any free minute when it did will do. Repairing a sale
+  leaves placements' dates alone, and whatever part of one falls outside its ownership doesn't count.
 - Cancelling an ownership gives its time to the owner before it, and later sales stand. A missed
   sale's buyer has the device until the next recorded sale.
 - A household that loses an ownership loses its placements with it, for good, and nobody inherits
@@ -84,8 +89,9 @@ None.
 - A household can have 500 rooms, 10,000 placements for each time that it owns a device, 10,000
   choices of main sensor for each room, and 100 sales of one device. Readings have no quota, and are
   kept for good.
-- Cancelled records don't count toward a quota, and no quota refuses a correction. A household that
-  one leaves over its quota of placements can still replace them, but can't add any.
+- Cancelled records don't count toward a quota, and no quota refuses a correction or keeps a placement
+  from the ownership at its date. A household that's left over its quota of placements can still
+  replace them, but can't add any.
 - Six histories or reports are worked out at a time, and two for one household. One that waits over
   a minute gets 503.
 - `/healthz` gives 503 if the database hasn't answered a read within 2 seconds, even if it's only

@@ -9,7 +9,8 @@ import uuid { Uuid }
 import server/auth
 import server/db { Tx }
 import server/http { SignedIn, Staff }
-import server/row_ids
+import server/row
+import server/row_ids { Id }
 import server/tables
 import server/verbs
 import ./devices { Ownership }
@@ -147,10 +148,11 @@ pub fn hand_over(seller: Household, edit tx: Tx, device_id: Uuid, buyer_id: Uuid
     update {Ownerships.rows()} set ends_at = {at}
     where device_id = {device_id} and household_id = {seller.id()} and ends_at is null
     """)
-  tx.execute("""
+  bought = row.required(tx.execute_one<Ownership>("""
     insert into {Ownerships.rows()} (device_id, household_id, starts_at)
-    values ({device_id}, {buyer_id}, {at})
-    """)
+    values ({device_id}, {buyer_id}, {at}) returning *
+    """))
+  gather_placements(edit tx, bought, none)
 }
 
 pub fn devices_ever_owned(home: Household) -> sql.Rows<Devices> {
@@ -168,6 +170,35 @@ Placements is tables.OfMember {
 
 pub fn own_placements(home: Household) -> sql.Writable<Placements> {
   Placements.writable(home.caller.owner())
+}
+
+// Gives an ownership each of its household's placements of the device that's dated in it. Of two
+// for one minute, the later ownership's stays. Call it whenever an ownership gains time, with the
+// entry in the log if there is one. A seller does so for their buyer, so it must tell its caller
+// nothing.
+pub fn gather_placements(edit tx: Tx, held: Ownership, entry: Id<Repairs>?) {
+  latest_first = tx.all<Int>("""
+    select id from {Ownerships.rows()}
+    where device_id = {held.device_id} and household_id = {held.household_id} order by starts_at desc
+    """)
+  if latest_first == [held.id] { return }
+
+  dated = Placements.whole().shared().where("""
+    household_id = {held.household_id} and ownership_id = any({latest_first})
+      and starts_at >= {held.starts_at} and starts_at < coalesce({held.ends_at}, timestamptz 'infinity')
+    """)
+  replaced = tx.execute_all<Int>("""
+    insert into {LostPlacements.rows()}
+      (id, repair_id, replaced_by, household_id, ownership_id, room_id, starts_at)
+    select id, {entry}, kept_id, household_id, ownership_id, room_id, starts_at
+    from (
+      select *, first_value(id) over (
+        partition by starts_at order by array_position({latest_first}::bigint[], ownership_id)) as kept_id
+      from {dated}) put
+    where id <> kept_id returning id
+    """)
+  if not replaced.is_empty() { tx.execute("delete from {dated} where id = any({replaced})") }
+  tx.execute("update {dated} set ownership_id = {held.id} where ownership_id <> {held.id}")
 }
 
 // ## Main sensors

@@ -117,6 +117,7 @@ fn change_owners(
     }
   }
 
+  for now in change.after { access.gather_placements(edit tx, now, entry.id) }
   entry
 }
 

@@ -365,5 +365,90 @@ pub Migrations is db.Schema {
         """,
     ),
     db_rules.drop("placement_is_the_same"),
+    // A placement goes by its date, so even a sale can bring two together for one minute. That has
+    // no entry in the log, so the copy of the one that goes names the one that stays.
+    db.step(
+      "keep_replaced_placements",
+      """
+        alter table lost_placement drop constraint lost_placement_pkey;
+        alter table lost_placement
+          alter repair_id drop not null,
+          add replaced_by bigint check (replaced_by <> id),
+          add unique (id, repair_id)
+        """,
+    ),
+    // Only the id is compared by `=`, or stale statistics could have Postgres search by household.
+    db_rules.on_insert(
+      "lost_placement_has_a_cause",
+      "lost_placement",
+      """
+        new.repair_id is not null or exists (
+          select 1 from placement kept
+          where kept.id = new.replaced_by and (kept.household_id, kept.starts_at)
+            is not distinct from (new.household_id, new.starts_at))
+        """,
+    ),
+    db_rules.on_delete(
+      "placement_loss_is_kept",
+      "placement",
+      """
+        exists (
+          select 1 from lost_placement lost
+          where lost.id = old.id
+            and (lost.repair_id is null or lost.repair_id = (select max(id) from repair))
+            and (lost.household_id, lost.ownership_id, lost.room_id, lost.starts_at)
+              is not distinct from (old.household_id, old.ownership_id, old.room_id, old.starts_at))
+        """,
+    ),
+    db_rules.drop("placement_loss_is_logged"),
+    // Nobody inherits a placement. Unless its ownership is gone, it only passes to the one that has
+    // the device at its date.
+    db_rules.on_update(
+      "placement_stays_with_its_household",
+      "placement",
+      """
+        (new.id, new.household_id) = (old.id, old.household_id) and (
+          new.ownership_id = old.ownership_id or not exists (
+            select 1 from ownership was
+            where was.household_id = new.household_id and was.id = old.ownership_id and not exists (
+              select 1 from ownership held
+              where held.household_id = new.household_id and held.id = new.ownership_id
+                and held.device_id = was.device_id and held.starts_at <= new.starts_at
+                and new.starts_at < coalesce(held.ends_at, timestamptz 'infinity'))))
+        """,
+    ),
+    // One that's gone was joined to another. This is a rule of its own because one that read both
+    // tables would have all sales take turns to commit.
+    db_rules.on_update(
+      "placement_follows_its_join",
+      "placement",
+      """
+        new.ownership_id = old.ownership_id or not exists (
+          select 1 from repair, json_to_recordset(repair.before) as was (id bigint)
+          where repair.id = (select max(id) from repair) and repair.kind = 'ownership'
+            and was.id = old.ownership_id and not exists (
+              select 1 from json_to_recordset(repair.after) as made (id bigint)
+              where made.id in (old.ownership_id, new.ownership_id)))
+        """,
+    ),
+    db_rules.drop("placement_stays_with_its_owner"),
+    // This does for the stored placements what `access.gather_placements` does from now on.
+    db.step(
+      "gather_placements",
+      """
+        create temporary table dated on commit drop as
+          select put.*, held.id as held_id, first_value(put.id) over (
+            partition by held.id, put.starts_at order by was.starts_at desc) as kept_id
+          from placement put
+          join ownership was on was.id = put.ownership_id
+          join ownership held on held.device_id = was.device_id and held.household_id = was.household_id
+            and held.starts_at <= put.starts_at and (held.ends_at is null or put.starts_at < held.ends_at);
+        insert into lost_placement (id, replaced_by, household_id, ownership_id, room_id, starts_at)
+          select id, kept_id, household_id, ownership_id, room_id, starts_at from dated where id <> kept_id;
+        delete from placement using dated where placement.id = dated.id and dated.id <> kept_id;
+        update placement set ownership_id = held_id from dated
+          where placement.id = dated.id and dated.ownership_id <> held_id
+        """,
+    ),
   ]
 }

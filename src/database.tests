@@ -66,9 +66,9 @@ test "a sale's date can't be changed by putting in an owner, or by replacing a r
       select device_id, household_id, '2027-03-01T04:00Z', starts_at from ownership where id = 2
       """)
       == "ownership_change_is_logged"
-    expect refusal("delete from placement") == "placement_loss_is_logged"
+    expect refusal("delete from placement") == "placement_loss_is_kept"
     expect refusal("delete from main_sensor") == "main_sensor_loss_is_logged"
-    expect refusal("update placement set id = 1") == "placement_stays_with_its_owner"
+    expect refusal("update placement set id = 1") == "placement_stays_with_its_household"
     expect refusal("update main_sensor set room_id = (select id from room where name = 'Shed')")
       == "main_sensor_is_the_same"
     expect refusal(
@@ -196,7 +196,7 @@ test "a placement or a main sensor is only deleted along with an entry that keep
       select id, (select min(id) from repair), household_id, ownership_id, room_id, starts_at
       from gone
       """)
-      == "placement_loss_is_logged"
+      == "placement_loss_is_kept"
 
     expect scene.cancel(sam, records[0]).status() == 201
     expect refusal("update lost_placement set room_id = null") == "lost_placement_is_final"
@@ -226,10 +226,41 @@ test "an owner only changes as the latest entry says, and takes over nobody's pl
       update placement set room_id = null, ownership_id = 2,
         household_id = (select id from account where name = 'cy')
       """)
-      == "placement_stays_with_its_owner"
+      == "placement_stays_with_its_household"
 
     expect scene.place(cy, scene.add_device(cy, "T-2"), none, "06:00").status() == 201
     expect refusal("update placement set ownership_id = 2 where ownership_id = 3")
-      == "placement_stays_with_its_owner"
+      == "placement_stays_with_its_household"
+  })
+}
+
+test "a placement only changes ownership by its date or a join, and only gives way to one for its minute" {
+  with_server(() => {
+    (ann, bo) = (scene.add_household("ann"), scene.add_household("bo"))
+    (device, _) = (scene.add_device(ann, "T-1"), scene.add_device(ann, "T-2"))
+    _ = (scene.sell(ann, device, bo, "02:00"), scene.sell(bo, device, ann, "03:00"))
+    _ = (scene.place(ann, device, none, "01:00"), scene.place(ann, device, none, "04:00"))
+    expect refusal("update placement set ownership_id = 1") == "placement_stays_with_its_household"
+    expect refusal("update placement set ownership_id = 2") == "placement_stays_with_its_household"
+    expect refusal("update placement set ownership_id = 4") == "placement_stays_with_its_household"
+    expect refusal("""
+      with gone as (delete from placement where ownership_id = 1 returning *)
+      insert into lost_placement (id, replaced_by, household_id, ownership_id, starts_at)
+      select id, (select id from placement where ownership_id = 4), household_id, ownership_id, starts_at
+      from gone
+      """)
+      == "lost_placement_has_a_cause"
+
+    // This is a proper join, but for the placement going to the other device.
+    expect refusal("""
+      with moved as (update placement set ownership_id = 2 where ownership_id = 4),
+        gone as (delete from ownership where id in (3, 4)),
+        joined as (update ownership set ends_at = null where id = 1 returning *)
+      insert into repair (action, kind, reason, made_by, before, after, first_id)
+      select 'cancel', 'ownership', 'why', 'operator', json_agg(ownership order by id),
+        (select json_agg(joined) from joined), 1
+      from ownership where id <> 2
+      """)
+      == "placement_follows_its_join"
   })
 }

@@ -57,11 +57,18 @@ fn list_repairs(staff: Staff<Text>, paging: Paging) -> Page<Repair> {
   db.page<Repair>(access.repairs(staff), "id desc", paging.page())
 }
 
-fn log_repair(staff: Staff<Text>, edit tx: Tx, kind: Kind, id: Int, was: Moment, new: NewDate) {
-  tx.execute("""
+fn log_repair(
+  staff: Staff<Text>,
+  edit tx: Tx,
+  kind: Kind,
+  id: Int,
+  was: Moment,
+  new: NewDate,
+) -> Id<Repairs> {
+  row.required(tx.execute_one<Id<Repairs>>("""
     insert into {access.repairs(staff)} (kind, record_id, old_starts_at, new_starts_at, reason, made_by)
-    values ({kind}, {id}, {was}, {new.starts_at}, {new.reason}, {staff.id})
-    """)
+    values ({kind}, {id}, {was}, {new.starts_at}, {new.reason}, {staff.id}) returning id
+    """))
 }
 
 // ## Devices
@@ -81,7 +88,7 @@ fn list_ownerships(staff: Staff<Text>, device_id: Uuid, paging: Paging) -> Page<
 }
 
 // Moves the seller's end along with the buyer's start. Placements keep their dates, and any part of
-// one that's now outside its ownership stops counting, so a repair can always be undone.
+// one that's now outside its ownership stops counting.
 fn repair_ownership(staff: Staff<Text>, edit tx: Tx, id: Int, new: NewDate) -> Ownership {
   rows = access.all_ownerships(staff)
   bought = error.found(tx.find<Ownership>(rows, id))
@@ -95,13 +102,16 @@ fn repair_ownership(staff: Staff<Text>, edit tx: Tx, id: Int, new: NewDate) -> O
     fail error.conflict("That would change the order of the device's owners.", code: "out_of_order")
   }
 
+  entry = log_repair(staff, edit tx, :ownership, id, bought.starts_at, new)
   if sold is some(earlier) {
     tx.must_change("update {rows} set ends_at = {new.starts_at} where id = {earlier.id}")
+    access.gather_placements(edit tx, Ownership { ..earlier, ends_at: new.starts_at }, entry)
   }
 
+  repaired = Ownership { ..bought, starts_at: new.starts_at }
   tx.must_change("update {rows} set starts_at = {new.starts_at} where id = {id}")
-  log_repair(staff, edit tx, :ownership, id, bought.starts_at, new)
-  Ownership { ..bought, starts_at: new.starts_at }
+  access.gather_placements(edit tx, repaired, entry)
+  repaired
 }
 
 // ## Placements and main sensors
@@ -109,6 +119,20 @@ fn repair_ownership(staff: Staff<Text>, edit tx: Tx, id: Int, new: NewDate) -> O
 
 pub fn minute_taken() -> error.Error {
   error.conflict("Another one starts in that minute.", code: "minute_taken")
+}
+
+fn ownership_at(
+  staff: Staff<Text>,
+  edit tx: Tx,
+  household_id: Uuid,
+  device_id: Uuid,
+  at: Moment,
+) -> Ownership {
+  ownerships = tx.all<Ownership>("""
+    select * from {access.all_ownerships(staff)}
+    where device_id = {device_id} and household_id = {household_id}
+    """)
+  ownerships.first_where(each => each.covers(at)) else fail devices.not_owned_then()
 }
 
 fn list_placements(staff: Staff<Text>, device_id: Uuid, paging: Paging) -> Page<Placement> {
@@ -123,17 +147,19 @@ fn repair_placement(staff: Staff<Text>, edit tx: Tx, id: Int, new: NewDate) -> P
   rows = access.all_placements(staff)
   placement = error.found(tx.find<Placement>(rows, id))
   dates.check_has_happened(new.starts_at, Clock.now())
-  ownership = row.required(tx.find<Ownership>(access.all_ownerships(staff), placement.ownership_id))
-  if not ownership.covers(new.starts_at) { fail devices.not_owned_then() }
+  was = row.required(tx.find<Ownership>(access.all_ownerships(staff), placement.ownership_id))
+  ownership = ownership_at(staff, edit tx, was.household_id, was.device_id, new.starts_at)
   rival = tx.one<Int>("""
     select id from {rows} where household_id = {ownership.household_id}
       and ownership_id = {ownership.id} and starts_at = {new.starts_at} and id <> {id}
     """)
   if rival is not none { fail minute_taken() }
 
-  tx.must_change("update {rows} set starts_at = {new.starts_at} where id = {id}")
-  log_repair(staff, edit tx, :placement, id, placement.starts_at, new)
-  Placement { ..placement, starts_at: new.starts_at }
+  tx.must_change(
+    "update {rows} set ownership_id = {ownership.id}, starts_at = {new.starts_at} where id = {id}"
+  )
+  _ = log_repair(staff, edit tx, :placement, id, placement.starts_at, new)
+  Placement { ..placement, ownership_id: ownership.id, starts_at: new.starts_at }
 }
 
 fn list_main_sensors(staff: Staff<Text>, room_id: Int, paging: Paging) -> Page<MainSensor> {
@@ -148,11 +174,7 @@ fn repair_main_sensor(staff: Staff<Text>, edit tx: Tx, id: Int, new: NewDate) ->
   HouseholdsChoice { household_id, choice } = error.found(tx.find<HouseholdsChoice>(rows, id))
   dates.check_has_happened(new.starts_at, Clock.now())
   if choice.device_id is some(device_id) {
-    ownerships = tx.all<Ownership>("""
-      select * from {access.all_ownerships(staff)}
-      where device_id = {device_id} and household_id = {household_id}
-      """)
-    if not ownerships.any(each => each.covers(new.starts_at)) { fail devices.not_owned_then() }
+    _ = ownership_at(staff, edit tx, household_id, device_id, new.starts_at)
   }
 
   rival = tx.one<Int>("""
@@ -161,6 +183,6 @@ fn repair_main_sensor(staff: Staff<Text>, edit tx: Tx, id: Int, new: NewDate) ->
   if rival is not none { fail minute_taken() }
 
   tx.must_change("update {rows} set starts_at = {new.starts_at} where id = {id}")
-  log_repair(staff, edit tx, :main_sensor, id, choice.starts_at, new)
+  _ = log_repair(staff, edit tx, :main_sensor, id, choice.starts_at, new)
   MainSensor { ..choice, starts_at: new.starts_at }
 }
