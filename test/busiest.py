@@ -93,6 +93,14 @@ def chosen():
     read_everything(dis, room, main)
 
 
+def placements(token, device):
+    found, after = [], ""
+    while after is not None:
+        page = quickly(token, f"/devices/{device}/placements?after={after}")
+        found, after = found + page["items"], page.get("next")
+    return found
+
+
 def corrected():
     """Ownerships that each have 10,000 placements are joined, with half of them clashing, and lost."""
     # Statistics from every row, and not a random sample, leave Postgres sure that a new household has
@@ -115,22 +123,45 @@ def corrected():
         print(f"{time.monotonic() - began:.2f} s: {path}")
         return entry
 
-    def placements(token):
-        count, after = 0, ""
-        while after is not None:
-            page = quickly(token, f"/devices/{device}/placements?after={after}")
-            count, after = count + len(page["items"]), page.get("next")
-        return count
-
     first, second, _, _ = call(ADMIN, f"/support/devices/{device}/ownerships")["items"]
     correct(f"ownerships/{second['id']}/cancel")
-    assert placements(eds) == 15_000
+    assert len(placements(eds, device)) == 15_000
     read_everything(eds, room, device)
     sale = correct(f"devices/{device}/transfers", household_id=gus, starts_at=at(25_000))
-    assert placements(homes[2][1]) == 9_999
+    assert len(placements(homes[2][1], device)) == 9_999
     correct(f"ownerships/{first['id']}/reassign", household_id=flo)
     correct(f"ownerships/{sale['after'][1]['id']}/cancel")
-    assert placements(flos) == 0
+    assert len(placements(flos, device)) == 0
+
+
+def lent():
+    """A late sale gathers 10,000 placements from each of two ownerships, and all of them clash."""
+    (hal, hals), (ida, idas) = add_household("hal"), add_household("ida")
+    room = call(hals, "/rooms", {"name": "Hall"})["id"]
+    device = add_device("lent", hal, hals, room)
+
+    def sell(token, buyer, minute, **fields):
+        path, began = f"{'/support' * (token == ADMIN)}/devices/{device}/transfers", time.monotonic()
+        quickly(token, path, {"household_id": buyer, "starts_at": at(minute), **fields})
+        print(f"{time.monotonic() - began:.2f} s: {path}")
+
+    def expect_all_in_last():
+        owners = call(ADMIN, f"/support/devices/{device}/ownerships")["items"]
+        found = [each["ownership_id"] for each in placements(hals, device)]
+        assert found == [owners[0]["id"]] + [owners[-1]["id"]] * 9_999
+
+    for token, buyer, minute in [(hals, ida, 1), (idas, hal, 2), (hals, ida, 3)]:
+        sell(token, buyer, minute)
+    sql(f"""
+        insert into placement (household_id, ownership_id, starts_at)
+        select household_id, id, timestamptz '{at(10)}' + n * interval '1 minute'
+        from ownership, generate_series(1, 9999) n where household_id = '{hal}'""")
+    sell(idas, hal, 4)
+    expect_all_in_last()
+    sell(ADMIN, ida, 5, reason="a loan")
+    sell(ADMIN, hal, 6, reason="a loan")
+    expect_all_in_last()
+    read_everything(hals, room, device)
 
 
 def run():
@@ -139,6 +170,7 @@ def run():
     traded()
     chosen()
     corrected()
+    lent()
 
 
 if shutil.which("psql"):
