@@ -257,6 +257,50 @@ test "a null is rejected by itself, and stores nothing" {
   })
 }
 
+fn upload_json(device: Account, readings: [Str]) -> Reply {
+  device.client.post("/readings", "\{\"readings\":[{readings.join(",")}]}")
+}
+
+test "a reading from an unset clock is rejected by itself" {
+  with_nursery((ann, _, device) => {
+    receipt = upload_json(device, [
+      `{"taken_at":"2027-03-01T00:00:00Z","celsius":20}`,
+      `{"taken_at":"0000-00-00T00:00:00Z","celsius":21}`,
+      `{"taken_at":"2026-02-30T00:00:00Z","celsius":21}`,
+      `{"taken_at":"2026-01-01T25:00:00+01:00","celsius":21}`,
+      `{"taken_at":"","celsius":21}`,
+      `{"taken_at":null,"celsius":21}`,
+      `{"celsius":21}`,
+    ])
+    expect receipt.status() == 200 and receipt.int_at("added") == 1
+    expect rejections(receipt) == List.filled_by(6, i => "{i + 1} clock_not_set")
+    expect seen(ann, device) == "20.00"
+  })
+}
+
+test "a reading in the wrong format gets its whole batch a 400, so that the device keeps it" {
+  bad = each(
+    `{"taken_at":"2026-01-01T00:05:00","celsius":21}`,
+    `{"taken_at":"0000-00-00T00:00:00","celsius":21}`,
+    `{"taken_at":"0000-0-00T00:00:00Z","celsius":21}`,
+    `{"taken_at":"0000-00-00T00:00:00.Z","celsius":21}`,
+    `{"taken_at":"YYYY-MM-DDT00:00:00Z","celsius":21}`,
+    `{"taken_at":" ","celsius":21}`,
+    `{"taken_at":"null","celsius":21}`,
+    `{"taken_at":1767225600,"celsius":21}`,
+    `{"taken_at":null,"celsius":"abc"}`,
+    `{"taken_at":"2026-01-01T00:05:00Z","celsius":true}`,
+    `{"taken_at":"2026-01-01T00:05:00Z","celsius":21,"battery":80}`,
+    `{"time":"2026-01-01T00:05:00Z","celsius":21}`,
+    "null",
+  )
+  with_nursery((ann, _, device) => {
+    good = `{"taken_at":"2027-03-01T00:00:00Z","celsius":20}`
+    expect upload_json(device, [good, bad]).status() == 400
+    expect seen(ann, device) == ""
+  })
+}
+
 type AnyYear = Int where 0 <= it <= 9_999
 type Year = first | recent | last | other(AnyYear)
 type Offset = Int where -23 <= it <= 23
