@@ -310,8 +310,33 @@ type Digits = Int where 0 <= it <= 400
 // One that's `just_past` or `far_past` is outside -100 to 150, by less or more for each digit.
 type Number = possible(Hundredths) | just_past(Bool, Digits) | far_past(Bool, Digits) | null
 
-// It's taken in the first or the last second of a year, in any time zone.
-data Drawn { year: Year, is_at_end: Bool, offset: Offset, number: Number }
+// Each part of a time, with its place in the text, and the first and last of some values that it
+// can't have. A second may be 60.
+table Part      | at: Int | from: Int | to: Int {
+  no_month      | 5       | 0         | 0
+  month         | 5       | 13        | 99
+  no_day        | 8       | 0         | 0
+  day           | 8       | 32        | 99
+  hour          | 11      | 24        | 99
+  minute        | 14      | 60        | 99
+  second        | 17      | 61        | 99
+  offset_hour   | 20      | 24        | 99
+  offset_minute | 23      | 60        | 99
+}
+
+type Unset = unreal(Part, Digits) | empty | null | left_out
+
+// It's taken in the first or the last second of a year, in any time zone, unless its clock is
+// unset.
+data Drawn {
+  year: Year,
+  is_at_end: Bool,
+  offset: Offset,
+  has_fraction: Bool,
+  unset: Unset?,
+  number: Number,
+}
+
 type DrawnBatch = List<Drawn> where it.size <= 12
 
 fn Drawn.time(self) -> Text {
@@ -324,6 +349,23 @@ fn Drawn.time(self) -> Text {
 
   day = if @is_at_end { "12-31T23:59:59" } else { "01-01T00:00:00" }
   "{year.zero_pad(4)}-{day}{if @offset < 0 { "-" } else { "+" }}{@offset.abs().zero_pad(2)}:00"
+}
+
+// Returns the field's JSON, or none if it's left out.
+fn Drawn.taken_at(self) -> Text? {
+  var text = @time()
+  match @unset {
+    none => {}
+    some(:unreal(part, pick)) => {
+      value = part.from + pick % (part.to - part.from + 1)
+      text = "{text[..part.at]}{value.zero_pad(2)}{text[part.at + 2..]}"
+    }
+    some(:empty) => return `""`
+    some(:null) => return "null"
+    some(:left_out) => return none
+  }
+
+  json.quote("{text[..19]}{if @has_fraction { ".000" } else { "" }}{text[19..]}")
 }
 
 fn Drawn.celsius(self) -> Text {
@@ -341,12 +383,14 @@ test "whatever times and numbers a batch has, each good reading is kept and each
   set_time_limit(2m)
   var items = List<Text>(), good = Set<Moment>(), bad = List<Text>()
   for index, each in drawn {
-    items.push(json.object().put("taken_at", each.time()).raw("celsius", each.celsius()).finish())
+    var item = json.object().raw("celsius", each.celsius())
+    if each.taken_at() is some(value) { item = item.raw("taken_at", value) }
+    items.push(item.finish())
     at = (time.parse("{each.time()[..19]}Z") else panic("it's a time")) - 1h * each.offset
 
     // It has to be from 2000 to mid-January of 2027. The scene is in March, far from a year's end.
     match each.number {
-      _ if at.seconds() < 946_684_800 => bad.push("{index} clock_not_set")
+      _ if each.unset is not none or at.seconds() < 946_684_800 => bad.push("{index} clock_not_set")
       _ if at.seconds() >= 1_800_000_000 => bad.push("{index} in_future")
       :possible(_) => good.add(at)
       :just_past(_, _) | :far_past(_, _) => bad.push("{index} impossible_temperature")
