@@ -83,9 +83,11 @@ None.
 - Both ends of a comfort range are comfortable. Changing it changes reports on the past too.
 - Averages and hours are rounded to hundredths, with a tie going to the even one. Unknown minutes
   are in neither.
-- An upload rejects, one by one, a reading from before 2000, over 5 minutes ahead, with a null, or
+- An upload rejects, one by one, a reading from an unset clock, over 5 minutes ahead, with a null, or
   outside -100 to 150 °C, and gives the first of those reasons that applies. Any other for a moment
   that has a reading is a duplicate, whatever its temperature.
+- A clock is unset if `taken_at` is before 2000, null, empty or left out, or names no real time but
+  would with other digits.
 - A household can have 500 rooms, 10,000 placements for each time that it owns a device, 10,000
   choices of main sensor for each room, and 100 sales of one device. Readings have no quota, and are
   kept for good.

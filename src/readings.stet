@@ -1,6 +1,7 @@
 // Devices upload readings, and a household lists those that were taken while it owned the device.
 import json { Json }
 import sql { Row }
+import time
 import uuid { Uuid }
 import server/db { Page, Tx }
 import server/http
@@ -24,6 +25,30 @@ pub fn add_routes(edit router: http.Router<Text>) {
 // How far ahead a device's clock may run.
 const clock_slack = 5m
 
+// When a reading was taken, or none if its clock gave no real time. Refusing that here would refuse
+// its whole batch.
+data Stamp { moment: Moment? = none }
+
+Stamp is StandIn {
+  fn stand_in(self) -> json.RawJson { json.encode_raw(@moment) }
+
+  rejection = "must be a date and time, such as 2026-01-02T03:04:05Z"
+
+  fn from_stand_in(take raw: json.RawJson) -> Stamp? {
+    if raw.text() == "null" { return Stamp {} }
+    text = try json.try_decode<Text>(raw.text())
+    moment = time.parse_moment(text)
+    if moment is none and not text.is_empty() and not has_form_of_time(text) { return none }
+    Stamp { moment }
+  }
+}
+
+// A time's digits can all be ones, as in 1111-11-11T11:11:11+11:11, which leaves only its form to
+// judge.
+fn has_form_of_time(text: Str) -> Bool {
+  time.parse(text.bytes.map(each => if each.is_digit() { '1' } else { each })) is not none
+}
+
 // A temperature as it was sent. A sensor's glitch can be any number, and a measurement that failed
 // is a null. Refusing either of those here would refuse its whole batch.
 data Reported { raw: json.RawJson, number: Numeral? }
@@ -40,7 +65,7 @@ Reported is StandIn {
   }
 }
 
-data Sent is Json { taken_at: Moment, celsius: Reported }
+data Sent is Json { taken_at: Stamp = Stamp {}, celsius: Reported }
 type SentList = List<Sent> where it.size <= 1_000
 data Batch is Json { readings: SentList }
 
@@ -50,11 +75,12 @@ type Fault = in_future | clock_not_set | no_temperature | impossible_temperature
 type Verdict = plausible(NewReading) | rejected(Fault)
 
 fn judge(sent: Sent, now: Moment) -> Verdict {
-  if sent.taken_at < dates.earliest { return :rejected(:clock_not_set) }
-  if sent.taken_at > now + clock_slack { return :rejected(:in_future) }
+  taken_at = sent.taken_at.moment else return :rejected(:clock_not_set)
+  if taken_at < dates.earliest { return :rejected(:clock_not_set) }
+  if taken_at > now + clock_slack { return :rejected(:in_future) }
   number = sent.celsius.number else return :rejected(:no_temperature)
   celsius = number.celsius() else return :rejected(:impossible_temperature)
-  :plausible(NewReading { taken_at: sent.taken_at, celsius })
+  :plausible(NewReading { taken_at, celsius })
 }
 
 data Rejection { index: Int, reason: Fault }
@@ -62,7 +88,8 @@ data Receipt is Json { added: Int, duplicates: Int, rejected: List<Rejection> }
 
 // It's from 2000 on, at most 5 minutes ahead, and has a number from -100 to 150 °C.
 spec fn Sent.is_plausible(self, now: Moment) -> Bool {
-  946_684_800_000_000 <= @taken_at.micros() <= now.micros() + 300_000_000
+  @taken_at.moment is some(at)
+    and 946_684_800_000_000 <= at.micros() <= now.micros() + 300_000_000
     and @celsius.number is some(number)
     and number.is_possible()
 }
@@ -81,7 +108,7 @@ fn sift(batch: [Sent], stored: Set<Moment>, now: Moment) -> (List<NewReading>, R
   claim every reading in new {
     not stored.has(reading.taken_at) and any sent in batch {
       sent.is_plausible(now)
-        and sent.taken_at == reading.taken_at
+        and sent.taken_at.moment == some(reading.taken_at)
         and sent.celsius.number is some(number)
         and number.rounds_to(reading.celsius)
     }
@@ -94,7 +121,8 @@ fn sift(batch: [Sent], stored: Set<Moment>, now: Moment) -> (List<NewReading>, R
   // The harm: wherever a plausible reading comes in a batch, its moment isn't left without one.
   claim every sent in batch {
     if sent.is_plausible(now) {
-      stored.has(sent.taken_at) or any reading in new { reading.taken_at == sent.taken_at }
+      sent.taken_at.moment is some(at)
+        and (stored.has(at) or any reading in new { reading.taken_at == at })
     }
   }
 
@@ -134,7 +162,7 @@ fn upload(device: Device, edit tx: Tx, batch: Batch) -> Receipt {
 
   // Only these go to the database, which refuses a whole statement for a date that it can't read.
   plausible = batch.readings.filter(each => judge(each, now) is :plausible(_))
-  moments = plausible.map(each => each.taken_at)
+  moments = plausible.filter_map(each => each.taken_at.moment)
   stored = Set.of(tx.all<Moment>("select taken_at from {rows} where taken_at = any({moments})"))
   (added, receipt) = sift(batch.readings, stored, now)
 
