@@ -129,9 +129,22 @@ test "a reading that's wildly wrong doesn't take the rest of its batch with it" 
   })
 }
 
-test "a batch is malformed if a temperature is neither a number nor null" {
-  celsius =
-    each("true", "[20]", `"abc"`, `"null"`, `""`, `"NaN"`, `" 20"`, `"+20"`, `".5"`, `"020"`)
+test "a batch is malformed if a temperature is neither a number nor a failed measurement" {
+  celsius = each(
+    "true",
+    "[20]",
+    `"abc"`,
+    `"null"`,
+    `" "`,
+    `"NaN "`,
+    `"-NaN"`,
+    `"inf"`,
+    `"+Infinity"`,
+    `" 20"`,
+    `"+20"`,
+    `".5"`,
+    `"020"`,
+  )
   with_server(() => {
     device = add_device(add_household("ann"), "T-1")
     reply = scene.upload(device, [("01:00:00", "20"), ("02:00:00", celsius)])
@@ -145,18 +158,6 @@ test "a null and a number are read the same with spaces around them" {
     receipt = upload_in_turn(device, [" null\n", "\t21.0625 ", ` "21.135" `])
     expect rejections(receipt) == ["0 no_temperature"]
     expect seen(ann, device) == "21.06 21.14"
-  })
-}
-
-test "a batch is malformed if a reading leaves out its temperature" {
-  with_server(() => {
-    ann = add_household("ann")
-    device = add_device(ann, "T-1")
-    good = `{"taken_at":"2027-03-01T01:00:00Z","celsius":20}`
-    bad = `{"taken_at":"2027-03-01T02:00:00Z"}`
-    reply = device.client.post("/readings", "\{\"readings\":[{good},{bad}]}")
-    expect (reply.status(), reply.text_at("field")) == (400, "readings[1].celsius")
-    expect seen(ann, device) == ""
   })
 }
 
@@ -271,10 +272,30 @@ test "a reading from an unset clock is rejected by itself" {
       `{"taken_at":"","celsius":21}`,
       `{"taken_at":null,"celsius":21}`,
       `{"celsius":21}`,
+      `{}`,
     ])
     expect receipt.status() == 200 and receipt.int_at("added") == 1
-    expect rejections(receipt) == List.filled_by(6, i => "{i + 1} clock_not_set")
+    expect rejections(receipt) == List.filled_by(7, i => "{i + 1} clock_not_set")
     expect seen(ann, device) == "20.00"
+  })
+}
+
+test "a failed measurement is rejected by itself, and leaves its moment free" {
+  with_nursery((ann, _, device) => {
+    receipt = upload_json(device, [
+      `{"taken_at":"2027-03-01T00:01:00Z","celsius":20}`,
+      `{"taken_at":"2027-03-01T00:02:00Z","celsius":"NaN"}`,
+      `{"taken_at":"2027-03-01T00:02:00Z","celsius":"nan"}`,
+      `{"taken_at":"2027-03-01T00:02:00Z","celsius":"Infinity"}`,
+      `{"taken_at":"2027-03-01T00:02:00Z","celsius":"-Infinity"}`,
+      `{"taken_at":"2027-03-01T00:02:00Z","celsius":""}`,
+      `{"taken_at":"2027-03-01T00:02:00Z"}`,
+    ])
+    expect receipt.status() == 200
+    expect (receipt.int_at("added"), receipt.int_at("duplicates")) == (1, 0)
+    expect rejections(receipt) == List.filled_by(6, i => "{i + 1} no_temperature")
+    expect scene.upload(device, [("00:02:00", "19")]).int_at("added") == 1
+    expect seen(ann, device) == "20.00 19.00"
   })
 }
 
