@@ -328,8 +328,24 @@ type Offset = Int where -23 <= it <= 23
 type Hundredths = Int where -10_000 <= it <= 15_000
 type Digits = Int where 0 <= it <= 400
 
+// It has a bit for each letter of a word, which says whether that's a capital.
+type Capitals = Int where 0 <= it < 512
+
+table Failure | word: Str {
+  empty       | ""
+  nan         | "nan"
+  too_high    | "infinity"
+  too_low     | "-infinity"
+}
+
 // One that's `just_past` or `far_past` is outside -100 to 150, by less or more for each digit.
-type Number = possible(Hundredths) | just_past(Bool, Digits) | far_past(Bool, Digits) | null
+type Number =
+  | possible(Hundredths)
+  | just_past(Bool, Digits)
+  | far_past(Bool, Digits)
+  | failed(Failure, Capitals)
+  | null
+  | left_out
 
 // Each part of a time, with its place in the text, and the first and last of some values that it
 // can't have. A second may be 60.
@@ -389,12 +405,21 @@ fn Drawn.taken_at(self) -> Text? {
   json.quote("{text[..19]}{if @has_fraction { ".000" } else { "" }}{text[19..]}")
 }
 
-fn Drawn.celsius(self) -> Text {
+fn Drawn.celsius(self) -> Text? {
   match @number {
     :possible(hundredths) => "{hundredths}e-2"
     :just_past(is_cold, zeros) => "{if is_cold { -100 } else { 150 }}.{"0".repeat(zeros)}1"
     :far_past(is_cold, zeros) => "{if is_cold { -101 } else { 151 }}e{zeros}"
+    :failed(failure, capitals) => {
+      letters = List.filled_by(failure.word.size, i => {
+        letter = failure.word[i..i + 1]
+        if (capitals >> i) % 2 == 1 { letter.upper_ascii() } else { copy letter }
+      })
+
+      json.quote(letters.join(""))
+    }
     :null => "null"
+    :left_out => none
   }
 }
 
@@ -404,7 +429,8 @@ test "whatever times and numbers a batch has, each good reading is kept and each
   set_time_limit(2m)
   var items = List<Text>(), good = Set<Moment>(), bad = List<Text>()
   for index, each in drawn {
-    var item = json.object().raw("celsius", each.celsius())
+    var item = json.object()
+    if each.celsius() is some(value) { item = item.raw("celsius", value) }
     if each.taken_at() is some(value) { item = item.raw("taken_at", value) }
     items.push(item.finish())
     at = (time.parse("{each.time()[..19]}Z") else panic("it's a time")) - 1h * each.offset
@@ -415,7 +441,7 @@ test "whatever times and numbers a batch has, each good reading is kept and each
       _ if at.seconds() >= 1_800_000_000 => bad.push("{index} in_future")
       :possible(_) => good.add(at)
       :just_past(_, _) | :far_past(_, _) => bad.push("{index} impossible_temperature")
-      :null => bad.push("{index} no_temperature")
+      :failed(_, _) | :null | :left_out => bad.push("{index} no_temperature")
     }
   }
 
