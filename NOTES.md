@@ -17,8 +17,10 @@ None.
 7. Only staff can move a recorded date or correct a record. Each repair and correction is kept, with
    who made it, why, and what it replaced.
 8. A stored temperature is the nearest hundredth to what the device sent.
-9. One reading with a number or a null for its temperature never keeps the rest of its batch from
-   being stored, in a batch of up to 256 KiB.
+9. An unset clock, a failed measurement or a wild number never keeps the rest of its batch from being
+   stored, in a batch of up to 256 KiB. Anything else that's malformed, such as an unknown field or a
+   time with no offset, gets the whole batch a 400, so that a device that speaks the wrong format
+   keeps its readings.
 10. After any corrections, my readings, histories and reports are just what they'd be if the records
     that still stand had been made rightly in the first place. No reading is changed or lost.
 11. A device's latest reading is the same whichever order its readings arrived in, as long as it
@@ -83,9 +85,9 @@ None.
 - Both ends of a comfort range are comfortable. Changing it changes reports on the past too.
 - Averages and hours are rounded to hundredths, with a tie going to the even one. Unknown minutes
   are in neither.
-- An upload rejects, one by one, a reading from an unset clock, over 5 minutes ahead, with a null, or
-  outside -100 to 150 °C, and gives the first of those reasons that applies. Any other for a moment
-  that has a reading is a duplicate, whatever its temperature.
+- An upload rejects, one by one, a reading from an unset clock, over 5 minutes ahead, with a failed
+  measurement, or outside -100 to 150 °C, and gives the first of those reasons that applies. Any other
+  for a moment that has a reading is a duplicate, whatever its temperature.
 - A clock is unset if `taken_at` is before 2000, null, empty or left out, or names no real time but
   would with other digits.
 - A household can have 500 rooms, 10,000 placements for each time that it owns a device, 10,000

@@ -50,8 +50,16 @@ fn has_form_of_time(text: Str) -> Bool {
 }
 
 // A temperature as it was sent. A sensor's glitch can be any number, and a measurement that failed
-// is a null. Refusing either of those here would refuse its whole batch.
+// has none. Refusing either of those here would refuse its whole batch.
 data Reported { raw: json.RawJson, number: Numeral? }
+
+const left_out = Reported { raw: json.encode_raw<Int?>(none), number: none }
+const failure_words: List<Text> = ["", "NaN", "Infinity", "-Infinity"]
+
+fn is_failure(raw: json.RawJson) -> Bool {
+  text = json.try_decode<Text>(raw.text()) else return raw.text() == "null"
+  failure_words.any(word => text.equals_no_case_ascii(word))
+}
 
 Reported is StandIn {
   fn stand_in(self) -> json.RawJson { @raw }
@@ -59,13 +67,13 @@ Reported is StandIn {
   rejection = "must be a number or null"
 
   fn from_stand_in(take raw: json.RawJson) -> Reported? {
-    if raw.text() == "null" { return Reported { raw, number: none } }
+    if is_failure(raw) { return Reported { raw, number: none } }
     number = try numeral.read(raw)
     Reported { raw, number }
   }
 }
 
-data Sent is Json { taken_at: Stamp = Stamp {}, celsius: Reported }
+data Sent is Json { taken_at: Stamp = Stamp {}, celsius: Reported = left_out }
 type SentList = List<Sent> where it.size <= 1_000
 data Batch is Json { readings: SentList }
 
