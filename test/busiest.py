@@ -1,18 +1,13 @@
 #!/usr/bin/env python3
 """Fills each quota of dates, and then has every route that reads or corrects them answer quickly."""
-import os
-import shutil
-import subprocess
 import time
 
-from client import ADMIN, MONTH, YEAR, add_device, add_household, at, call, upload, with_server
+from client import (
+    ADMIN, MONTH, YEAR, add_device, add_household, at, call, sql, upload, with_server_and_psql,
+)
 
 # Each read takes about a second at most, unless its work grows faster than what's stored.
 MOST_SECONDS = 10
-
-
-def sql(statement):
-    subprocess.run(["psql", os.environ["DATABASE_URL"], "-qc", statement], check=True)
 
 
 def quickly(token, path, body=None):
@@ -173,8 +168,4 @@ def run():
     lent()
 
 
-if shutil.which("psql"):
-    with_server(run)
-else:
-    with open(os.environ["SKIP_FILE"], "w") as reason:
-        reason.write("it needs psql")
+with_server_and_psql(run)

@@ -1,6 +1,7 @@
 """Starts the built server and calls it, for the scripts in this folder."""
 import json
 import os
+import shutil
 import subprocess
 import time
 import urllib.request
@@ -73,3 +74,15 @@ def with_server(run):
     finally:
         server.terminate()
         server.wait()
+
+
+def sql(statement):
+    subprocess.run(["psql", os.environ["DATABASE_URL"], "-qc", statement], check=True)
+
+
+def with_server_and_psql(run):
+    if shutil.which("psql"):
+        with_server(run)
+    else:
+        with open(os.environ["SKIP_FILE"], "w") as reason:
+            reason.write("it needs psql")

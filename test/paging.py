@@ -1,10 +1,10 @@
 #!/usr/bin/env python3
-"""Pages through a reading for every 10 seconds, straight after their upload. There are 60 days of
-them, unless an argument gives another number."""
+"""Pages through a reading for every 10 seconds, whatever Postgres knows of them and whoever's they
+are. There are 60 days of them, unless an argument gives another number."""
 import sys
 import time
 
-from client import add_device, add_household, at, call, token_of, with_server
+from client import add_device, add_household, at, call, sql, token_of, with_server_and_psql
 
 MINUTES = 1440 * int(sys.argv[1] if sys.argv[1:] else 60)
 
@@ -44,7 +44,7 @@ def page_through(home, device, expected):
 
 
 def run():
-    (ann, anns), (cy, cys) = add_household("ann"), add_household("cy")
+    (ann, anns), (bo, bos), (cy, cys) = (add_household(name) for name in ["ann", "bo", "cy"])
     small, device = add_device("small", cy, cys, None), add_device("T-1", ann, anns, None)
     send(small, times(0, 200))
 
@@ -58,8 +58,30 @@ def run():
             took, usual = map(min, zip(*tries))
             assert took < 2 * usual + 0.005, f"{what}: a page took {took:.3f} s, against {usual:.3f}"
 
-    send(device, times(0, MINUTES))
-    expect_quick("just uploaded", anns, times(0, MINUTES))
+    def sell(seller, buyer, minute):
+        call(seller, f"/devices/{device}/transfers", {"household_id": buyer, "starts_at": at(minute)})
+
+    sql("alter table reading set (autovacuum_enabled = false)")
+    send(device, times(0, MINUTES // 2))
+    expect_quick("with no statistics", anns, times(0, MINUTES // 2))
+    sql("analyze reading")
+    send(device, times(MINUTES // 2, MINUTES))
+    expect_quick("with old statistics", anns, times(0, MINUTES))
+    sql("analyze reading, ownership")
+    expect_quick("with fresh statistics", anns, times(0, MINUTES))
+
+    # Most of them turn out to be Bo's. He then borrows the device for a minute at a time.
+    back = MINUTES - 20_000
+    sell(anns, bo, 100)
+    sell(bos, ann, back)
+    expect_quick("bought back", anns, times(0, 100) + times(back, MINUTES))
+    loans = range(back + 200, MINUTES, 200)
+    for minute in loans:
+        sell(anns, bo, minute)
+        sell(bos, ann, minute + 1)
+    his = times(100, back) + [each for minute in loans for each in times(minute, minute + 1)]
+    expect_quick("bought 100 times", bos, his)
+    expect_quick("sold 100 times", anns, sorted(set(times(0, MINUTES)) - set(his)))
 
 
-with_server(run)
+with_server_and_psql(run)
