@@ -28,6 +28,7 @@ None.
 12. My list of devices stays quick, however many readings they have piled up.
 13. A placement that stands counts whenever my household owned the device at its date, in whatever
     order the sales, repairs and corrections were recorded. It never passes to another household.
+14. A page of my readings is quick, however many come before it.
 
 ## Other rules
 - The device's `taken_at` decides whose a reading is, and when it arrived doesn't.

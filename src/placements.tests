@@ -35,7 +35,8 @@ test "a household places only its own device, in its own room, at a time when it
       == "not_owned_then"
     expect ann.client.post(path, `{"starts_at":"2027-03-01T01:00:00Z"}`).text_at("field")
       == "room_id"
-    expect ann.client.post(path, `{"room_id":null,"starts_at":"2026-02-30T00:00:00Z"}`).status() == 400
+    expect ann.client.post(path, `{"room_id":null,"starts_at":"2026-02-30T00:00:00Z"}`).status()
+      == 400
   })
 }
 

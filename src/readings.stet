@@ -1,4 +1,5 @@
 // Devices upload readings, and a household lists those that were taken while it owned the device.
+import codec
 import json { Json }
 import sql { Row }
 import time
@@ -195,11 +196,7 @@ fn list_readings(home: Household, edit tx: Tx, device_id: Uuid, paging: Paging) 
   }
 
   ownerships = devices.ownerships_of(home, edit tx, device_id)
-
-  // These bounds only save scanning past other owners' readings.
-  var rows = access.readings_seen_by(home, device_id).where("taken_at >= {ownerships[0].starts_at}")
-  if ownerships[ownerships.size - 1].ends_at is some(end) { rows = rows.where("taken_at < {end}") }
-  page = tx.page<Reading>(rows, "device_id, taken_at", paging.page())
+  page = page_of(home, edit tx, device_id, paging.page())
 
   // A proof can't see what a statement returns, so a slip in the SQL would otherwise be a leak.
   for reading in page.items {
@@ -209,4 +206,46 @@ fn list_readings(home: Household, edit tx: Tx, device_id: Uuid, paging: Paging) 
   }
 
   page
+}
+
+// Each ownership takes one step into the index, so a page is as quick wherever it starts, and
+// however many readings other owners have. `tx.page` can't do that, since it doesn't show its
+// cursor.
+fn page_of(home: Household, edit tx: Tx, device_id: Uuid, wanted: db.PageRequest) -> Page<Reading> {
+  seen = access.readings_seen_by(home, device_id)
+  from = start_of_page(edit tx, seen, wanted.after) else return Page { items: [], next: none }
+
+  // Until it has statistics on an upload, Postgres would rather sort all of the later readings.
+  _ = tx.one<Text>("select set_config('enable_sort', 'off', true)")
+  var items = tx.all<Reading>("""
+    select found.*
+    from (
+      select * from {access.own_ownerships(home)}
+      where device_id = {device_id} and (ends_at is null or ends_at > {from}) order by starts_at
+    ) held, lateral (
+      select * from {seen} taken
+      where taken.taken_at >= greatest(held.starts_at, {from}::timestamptz)
+        and taken.taken_at < coalesce(held.ends_at, 'infinity')
+      order by taken.taken_at limit {wanted.limit + 1}) found
+    order by held.starts_at, found.taken_at limit {wanted.limit + 1}
+    """)
+  if items.size <= wanted.limit { return Page { items, next: none } }
+
+  items.truncate(wanted.limit)
+  next = codec.base64_url("{items[wanted.limit - 1].taken_at + 1us}")
+  Page { items, next }
+}
+
+// Returns the first moment that a page may have, or none if it has no readings.
+fn start_of_page(edit tx: Tx, seen: sql.Rows<Reading>, after: Text?) -> Moment? {
+  cursor = after else return dates.earliest
+  if codec.from_base64(cursor) is some(text)
+      and time.parse(text) is some(at)
+      and at >= dates.earliest {
+    return at
+  }
+
+  // A client may have kept a cursor from a build that used `tx.page`. Any other gets its 400.
+  tx.page<Reading>(seen, "device_id, taken_at", db.PageRequest { after, limit: 1 }).items
+    .first()?.taken_at
 }
