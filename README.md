@@ -8,7 +8,8 @@ transfers and placements each time that it's read, so a late upload, a repaired 
 owner needs no rebuilding. NOTES.md has the rules.
 
 ## Running it
-Build it with `stet release`. It needs Postgres 14 or later, and creates its own tables.
+Build it with `stet release`. It needs Postgres 14 or later, and creates its own tables. To upgrade,
+stop the older build first, so that it records nothing after the stored placements are brought up to date.
 
     export ADMIN_TOKEN=$(openssl rand -hex 16)
     export DATABASE_URL=postgres://user@localhost/sensors
@@ -64,7 +65,13 @@ call $staff /support/repairs
 
 Bob loses the device's readings and his placements of it at once, but **what he has already seen
 can't be taken back.** Cat has the device in no room until she places it, which she can backdate.
-If only a sale's date is wrong, move it with `PATCH`, which loses no placements.
+If only a sale's date is wrong, move it with `PATCH`, and both households keep their placements.
+
+A placement goes by its date. If its household owns the device at that minute, it belongs to that
+ownership and counts there, so a loan can be recorded late without placing the device again. Support
+can move it to any free minute at which that household owned the device. An older database may have
+two of a household's for one minute. Once that minute is the household's, the later ownership's
+stays, and the table `lost_placement` keeps a copy of the other.
 
 ## Routes
 Every route but `/healthz` takes a bearer token. The operator's is `ADMIN_TOKEN`, and it works on
@@ -120,10 +127,17 @@ Temperatures are in °C, and a comfort range has up to two decimal places. A rea
 any JSON number, with or without quotes. It has to be from -100 to 150 as it's sent, and is then
 rounded to hundredths, with a tie going to the even one. Only the rounded value is kept.
 
-A bad reading is rejected by itself, with its `index` and a `reason`: `clock_not_set`, `in_future`,
-`no_temperature` for a null, or `impossible_temperature`. It stores nothing, so an earlier reading
-goes on counting, and a real one for that moment can still be added. A batch that's malformed in any
-other way, or has over 1,000 readings, gets 400. One of over 256 KiB gets 413.
+A bad reading is rejected by itself, with its `index` and the first `reason` that applies:
+- `clock_not_set`: its `taken_at` is before 2000, null, empty or left out, or has the usual form but
+  names no real time, as `0000-00-00T00:00:00Z` does.
+- `in_future`: it's over 5 minutes ahead.
+- `no_temperature`: its `celsius` is null, left out, empty, `"NaN"`, `"Infinity"` or `"-Infinity"`, in
+  capitals or not.
+- `impossible_temperature`: it's outside -100 to 150.
+
+It stores nothing, so an earlier reading goes on counting, and a real one for that moment can still
+be added. A batch that's malformed in any other way, as by an unknown field or a time with no offset,
+or has over 1,000 readings, gets 400. One of over 256 KiB gets 413.
 
 ## Limits to know about
 - **A wrong clock can put a reading on the wrong side of a sale,** since the device's `taken_at`
@@ -153,7 +167,7 @@ other way, or has over 1,000 readings, gets 400. One of over 256 KiB gets 413.
   it with `POST /accounts/:id/token`. Readings that were already added stay.
 - **Households can tell a little of each other's activity.** Ownership ids run in sequence, so they
   show roughly how many devices and sales there have been. The time that a reply takes isn't hidden
-  either: one that buys a device back waits longer for its readings if many were taken in between.
+  either.
 
 ## What's proved, and what's tested
 The proofs are about what the program works out, in calls that succeed. **Reading the request,
@@ -173,8 +187,9 @@ here holds of the records that were loaded. When a reading was taken is always w
   hours are right to the nearest hundredth.
 
 **Proved of an upload:**
-- A reading is rejected just when it's from before 2000, over 5 minutes ahead, null, or outside -100
-  to 150 °C before rounding.
+- A reading is rejected just when it has no time or no number, or is from before 2000, over 5 minutes
+  ahead, or outside -100 to 150 °C before rounding. Which JSON counts as no time or no number is only
+  tested.
 - Of the rest, exactly one is added for each moment that has no reading yet, and no others are. That
   it's the first, if a batch has two for one moment, is only tested.
 - Its temperature is rounded to the nearest hundredth, with a tie going to the even one.
@@ -187,7 +202,8 @@ here holds of the records that were loaded. When a reading was taken is always w
   ownership. Which of two for one minute stays is only tested.
 
 That a correction is worked out for the household and date that support named, or for the owner
-before when a sale is cancelled, is only tested. So are ordinary sales and repairs of dates.
+before when a sale is cancelled, is only tested. So are ordinary sales and repairs of dates, and
+giving each placement to the ownership at its date afterward.
 
 **Proved of the list of devices:** an item is silent just when it shows no reading, or the one that
 it shows is stale by its `stale_after_minutes`. Finding the latest reading, and showing one whenever
@@ -208,12 +224,15 @@ household's readings, and only an upload uses a device's.
 - The date of a sale, a placement or a main sensor only changes along with an entry in the log of
   repairs, which has both dates and a reason, and names a member of support or the operator.
 - One of those records is only deleted, and an ownership only changes hands, if the log's latest
-  entry keeps it as it was. A placement never passes to another household. The log is never edited
-  or cut. A missed sale after the last one looks like any sale, so its entry is only tested.
+  entry keeps it as it was. The exception is a placement that gives way to another of its household's
+  for that minute, which only needs a copy. The log is never edited or cut. A missed sale after the
+  last one looks like any sale, so its entry is only tested.
+- A placement never passes to another household. It only changes ownership in a join, or for the one
+  that has its device at its date.
 
 **Also only tested:** taking the last reading in a minute, which of two tied sensors is used, leaving
 out minutes that haven't begun, and which way a half rounds in a report. So are reading a number's
-digits from the JSON, a null or a wild number not blocking its batch, and which reason a rejection
+digits from the JSON, a bad time or temperature not blocking its batch, and which reason a rejection
 gives. So are the list of readings leaving nothing out, who may call what, which repairs and
 corrections are allowed, the log naming the real caller, the health check, and callers acting at once.
 - src/model.tests compares the whole server with a slow model of the rules, on generated moves,
@@ -222,21 +241,25 @@ corrections are allowed, the log naming the real caller, the health check, and c
   the next.
 - src/corrections.tests draws corrections, sales and placements that arrive at once, and
   test/races.py sends them to the built program from 16 callers.
+- src/loans.tests records loans late in each way, and upgrades every mix of stored placements.
 - src/privacy.tests runs two services that differ only in one owner's readings, rooms, placements
   and main sensors, and compares the other owner's replies byte for byte. It doesn't compare timing.
   It also compares a device's receipts over different stored temperatures.
-- src/readings.tests draws batches with any date, with nulls, and with numbers of any length and
-  notation, and checks what's stored and what's rejected.
+- src/readings.tests draws batches with any date, with unset clocks and failed measurements, and with
+  numbers of any length and notation, and checks what's stored and what's rejected.
 - src/arrival.tests sends one drawn set of readings in different orders and batches, late and twice.
 - src/main.tests takes the database away in several ways, and times `/healthz`. test/outage.py does
   so with the built program, while 700 uploads wait.
 - test/largest.py runs a year of readings through the built program, and the longest numbers.
 - test/latest.py times the list of devices over a year of readings, whether they're the household's
   or another owner's, and with a full page.
+- test/paging.py times the pages of 60 days of readings, one every 10 seconds, with and without
+  statistics and among other owners' readings. slow/paging.sh does so for a year, and is run by hand.
 - test/busiest.py fills the quotas of sales, placements and main sensors, and times each read
-  and the largest corrections.
+  and the largest corrections and loans.
 
 A year's report takes about a second for each sensor that reads once a minute. Joining two
 ownerships that each have 10,000 placements takes about 2 seconds. The list of devices takes a few
 milliseconds however many readings there are, and about 25 for a page of 1,000. That grows to about a
-second if every one of those devices has been sold and bought back 100 times.
+second if every one of those devices has been sold and bought back 100 times. A page of 1,000
+readings takes about 2 milliseconds, wherever it is among 3 million.
