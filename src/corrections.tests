@@ -281,6 +281,22 @@ test "a missed sale can be recorded between two others" {
   })
 }
 
+test "a missed sale is refused for its body, its device, its date, its buyer and then a clash" {
+  with_server(() => {
+    Start { ann, sam, device, .. } = start()
+    (unknown, far) = ("00000000-0000-4000-8000-000000000009", "2999-01-01T00:00:00Z")
+    blank = scene.send_missed_sale(sam, unknown, unknown, far, "")
+    expect (blank.status(), blank.text_at("field")) == (400, "reason")
+    expect scene.send_missed_sale(sam, unknown, unknown, far).status() == 404
+    expect refusal(scene.send_missed_sale(sam, device.id, unknown, far)) == "400 in_future"
+    expect refusal(scene.send_missed_sale(sam, device.id, unknown, at("00:00")))
+      == "400 unknown_household"
+    expect refusal(scene.send_missed_sale(sam, device.id, ann.id, at("00:00")))
+      == "409 minute_taken"
+    expect log(sam).json_at("items") == "[]"
+  })
+}
+
 test "a missed sale joins its buyer's next ownership, or lasts until they sell" {
   with_server(() => {
     Start { ann, sam, device, .. } = start()

@@ -52,6 +52,25 @@ test "a spare fills in while the main sensor is stale, and takes over when it's 
   })
 }
 
+test "a main sensor that's sold and bought back is the main one again once it's placed" {
+  with_server(() => {
+    (ann, bob) = (add_household("ann"), add_household("bob"))
+    (nursery, chosen, spare) =
+      (add_room(ann, "Nursery"), add_device(ann, "T-1"), add_device(ann, "T-2", 60))
+    for device in [chosen, spare] { _ = place(ann, device, nursery, "00:00") }
+    _ = scene.designate(ann, nursery, chosen.id, "00:00")
+    _ = upload(spare, [("00:00:00", "15")])
+    _ = upload(chosen, [("00:05:00", "20"), ("00:25:00", "21"), ("00:35:00", "22")])
+    _ = (scene.sell(ann, chosen, bob, "00:10"), scene.sell(bob, chosen, ann, "00:20"))
+    expect history(ann, nursery, "00:00", "01:00") == "00:00=15 00:05=20 00:10=15"
+
+    _ = place(ann, chosen, nursery, "00:30")
+    expect history(ann, nursery, "00:00", "01:00") == "00:00=15 00:05=20 00:10=15 00:35=22"
+    reply = ann.client.get("/rooms/{nursery}/history?from={at("00:00")}&until={at("01:00")}")
+    expect reply.json_at("stretches.3.is_main") == "true"
+  })
+}
+
 test "the last reading in a minute stands for it, and minutes that haven't begun are unknown" {
   with_server(() => {
     ann = add_household("ann")

@@ -20,6 +20,17 @@ test "a room's main sensors are listed by date, and a second for one minute repl
   })
 }
 
+test "a choice of main sensor that replaces another has its id" {
+  with_server(() => {
+    ann = add_household("ann")
+    (nursery, device) = (add_room(ann, "Nursery"), add_device(ann, "T-1"))
+    first = scene.designate(ann, nursery, device.id, "00:00")
+    second = scene.designate(ann, nursery, none, "00:00")
+    expect (first.status(), second.status()) == (201, 201)
+    expect second.int_at("id") == first.int_at("id")
+  })
+}
+
 test "a household chooses only for its own room, among the devices that it had then" {
   with_server(() => {
     (ann, bo) = (add_household("ann"), add_household("bo"))

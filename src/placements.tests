@@ -21,6 +21,17 @@ test "placements can be recorded in any order, and a second for one minute repla
   })
 }
 
+test "a placement that replaces another has its id" {
+  with_server(() => {
+    ann = add_household("ann")
+    device = add_device(ann, "T-1")
+    first = scene.place(ann, device, add_room(ann, "Nursery"), "00:00")
+    second = scene.place(ann, device, none, "00:00")
+    expect (first.status(), second.status()) == (201, 201)
+    expect second.int_at("id") == first.int_at("id")
+  })
+}
+
 test "a household places only its own device, in its own room, at a time when it had it" {
   with_server(() => {
     (ann, bo) = (add_household("ann"), add_household("bo"))

@@ -167,6 +167,15 @@ test "a batch has at most 1,000 readings" {
   })
 }
 
+test "a batch has at most 256 KiB" {
+  with_server(() => {
+    device = add_device(add_household("ann"), "T-1")
+    batch = `{"readings":[{"taken_at":"2027-03-01T00:05:00Z","celsius":20}]}`
+    expect device.client.post("/readings", batch.pad_end(262_145)).status() == 413
+    expect device.client.post("/readings", batch.pad_end(262_144)).int_at("added") == 1
+  })
+}
+
 test "a buyer who has the device's token can't find the seller's temperature by guessing" {
   with_server(() => {
     (ann, bo) = (add_household("ann"), add_household("bo"))
@@ -344,6 +353,21 @@ test "a reading from an unset clock is rejected by itself" {
     ])
     expect receipt.status() == 200 and receipt.int_at("added") == 1
     expect rejections(receipt) == List.filled_by(7, i => "{i + 1} clock_not_set")
+    expect seen(ann, device) == "20.00"
+  })
+}
+
+test "a time may have a space, an offset with no colon, or digits past the microsecond" {
+  with_nursery((ann, _, device) => {
+    receipt = upload_json(device, [
+      `{"taken_at":"2027-03-01 00:05:00Z","celsius":20}`,
+      `{"taken_at":"2027-03-01T01:05:00+0100","celsius":21}`,
+      `{"taken_at":"2027-03-01T00:05:00.0000004Z","celsius":22}`,
+      `{"taken_at":"2026-02-30 00:05:00Z","celsius":20}`,
+      `{"taken_at":"2026-02-30T01:05:00+0100","celsius":20}`,
+    ])
+    expect (receipt.int_at("added"), receipt.int_at("duplicates")) == (1, 2)
+    expect rejections(receipt) == ["3 clock_not_set", "4 clock_not_set"]
     expect seen(ann, device) == "20.00"
   })
 }

@@ -128,10 +128,21 @@ pub fn ownership(staff: Account, device: Account, n: Int) -> Text {
 }
 
 pub fn record_sale(staff: Account, device: Account, buyer: Account, starts_at: Str) -> Reply {
+  send_missed_sale(staff, device.id, buyer.id, starts_at)
+}
+
+// Sends each field as it's given, for one that's wrong or a date on another day.
+pub fn send_missed_sale(
+  staff: Account,
+  device_id: Str,
+  household_id: Str,
+  starts_at: Str,
+  reason: Str = "never recorded",
+) -> Reply {
   body = json.object()
-    .put("household_id", buyer.id)
+    .put("household_id", household_id)
     .put("starts_at", starts_at)
-    .put("reason", "never recorded")
+    .put("reason", reason)
     .finish()
-  staff.client.post("/support/devices/{device.id}/transfers", body)
+  staff.client.post("/support/devices/{device_id}/transfers", body)
 }

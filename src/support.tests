@@ -132,3 +132,14 @@ test "staff find a device by exactly its serial" {
     }
   })
 }
+
+test "support's lists are empty for a device or a room that doesn't exist" {
+  with_server(() => {
+    _ = add_device(add_household("ann"), "T-1")
+    (sam, device) = (add_support("sam"), "devices/00000000-0000-4000-8000-000000000009")
+    for list in ["{device}/ownerships", "{device}/placements", "rooms/99/main-sensors"] {
+      reply = sam.client.get("/support/{list}")
+      expect (reply.status(), reply.json_at("items")) == (200, "[]")
+    }
+  })
+}
