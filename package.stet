@@ -8,3 +8,7 @@ limits src/main.stet
   // One file says which rows a statement can reach. Plain SQL can reach any (stet doc POSTGRES).
   only src/access may use server/tables
   nobody may use db.unchecked
+
+  // These reach a buyer's rows on a seller's word.
+  only src/handovers may use src/access.for_sale, src/access.lost_placements
+  only src/handovers may use src/access.holders_ownerships, src/access.holders_placements

@@ -9,8 +9,7 @@ import uuid { Uuid }
 import server/auth
 import server/db { Tx }
 import server/http { SignedIn, Staff }
-import server/row
-import server/row_ids { Id }
+import server/row_ids
 import server/tables
 import server/verbs
 import ./devices { Ownership }
@@ -141,20 +140,6 @@ pub fn own_ownerships(home: Household) -> sql.Rows<Ownerships> {
   Ownerships.rows().where("household_id = {home.id()}").read_only()
 }
 
-// Ends the seller's present ownership, and starts the buyer's at the same moment. It's the only way
-// for a household to write an ownership.
-pub fn hand_over(seller: Household, edit tx: Tx, device_id: Uuid, buyer_id: Uuid, at: Moment) {
-  tx.must_change("""
-    update {Ownerships.rows()} set ends_at = {at}
-    where device_id = {device_id} and household_id = {seller.id()} and ends_at is null
-    """)
-  bought = row.required(tx.execute_one<Ownership>("""
-    insert into {Ownerships.rows()} (device_id, household_id, starts_at)
-    values ({device_id}, {buyer_id}, {at}) returning *
-    """))
-  gather_placements(edit tx, bought, none)
-}
-
 pub fn devices_ever_owned(home: Household) -> sql.Rows<Devices> {
   Devices.rows().where("id in (select ownership.device_id from {own_ownerships(home)})").read_only()
 }
@@ -170,35 +155,6 @@ Placements is tables.OfMember {
 
 pub fn own_placements(home: Household) -> sql.Writable<Placements> {
   Placements.writable(home.caller.owner())
-}
-
-// Gives an ownership each of its household's placements of the device that's dated in it. Of two
-// for one minute, the later ownership's stays. Call it whenever an ownership gains time, with the
-// entry in the log if there is one. A seller does so for their buyer, so it must tell its caller
-// nothing.
-pub fn gather_placements(edit tx: Tx, held: Ownership, entry: Id<Repairs>?) {
-  latest_first = tx.all<Int>("""
-    select id from {Ownerships.rows()}
-    where device_id = {held.device_id} and household_id = {held.household_id} order by starts_at desc
-    """)
-  if latest_first == [held.id] { return }
-
-  dated = Placements.whole().shared().where("""
-    household_id = {held.household_id} and ownership_id = any({latest_first})
-      and starts_at >= {held.starts_at} and starts_at < coalesce({held.ends_at}, timestamptz 'infinity')
-    """)
-  replaced = tx.execute_all<Int>("""
-    insert into {LostPlacements.rows()}
-      (id, repair_id, replaced_by, household_id, ownership_id, room_id, starts_at)
-    select id, {entry}, kept_id, household_id, ownership_id, room_id, starts_at
-    from (
-      select *, first_value(id) over (
-        partition by starts_at order by array_position({latest_first}::bigint[], ownership_id)) as kept_id
-      from {dated}) put
-    where id <> kept_id returning id
-    """)
-  if not replaced.is_empty() { tx.execute("delete from {dated} where id = any({replaced})") }
-  tx.execute("update {dated} set ownership_id = {held.id} where ownership_id <> {held.id}")
 }
 
 // ## Main sensors
@@ -262,6 +218,33 @@ pub fn latest_seen_by(home: Household, edit tx: Tx, device_ids: [Uuid]) -> List<
     """)
 }
 
+// ## Handovers
+// A sale writes the buyer's rows on the seller's word. So package.stet lets only handovers.stet use
+// these, and it tells a seller nothing of them.
+
+// The seller's present ownership, beside which the buyer's may be added. It's the only way for a
+// household to write an ownership.
+pub fn for_sale(seller: Household, device_id: Uuid) -> sql.Writable<Ownerships, sql.Everyone> {
+  Ownerships.rows()
+    .where("device_id = {device_id} and household_id = {seller.id()} and ends_at is null")
+}
+
+// All of its household's ownerships of its device.
+pub fn holders_ownerships(held: Ownership) -> sql.Rows<Ownerships> {
+  Ownerships.rows()
+    .where("device_id = {held.device_id} and household_id = {held.household_id}")
+    .read_only()
+}
+
+pub fn holders_placements(held: Ownership) -> sql.Writable<Placements, sql.Everyone> {
+  Placements.whole().shared().where("household_id = {held.household_id}")
+}
+
+pub type LostPlacements {}
+LostPlacements is tables.Shared { name = "lost_placement" }
+
+pub fn lost_placements() -> sql.Writable<LostPlacements, sql.Everyone> { LostPlacements.rows() }
+
 // ## Support
 // Staff reach every household's dates, but no readings.
 
@@ -274,13 +257,6 @@ pub Repairs is row_ids.Table {
 }
 
 pub fn repairs(_: Staff<Text>) -> sql.Writable<Repairs, sql.Everyone> { Repairs.rows() }
-
-pub type LostPlacements {}
-LostPlacements is tables.Shared { name = "lost_placement" }
-
-pub fn lost_placements(_: Staff<Text>) -> sql.Writable<LostPlacements, sql.Everyone> {
-  LostPlacements.rows()
-}
 
 pub fn known_devices(_: Staff<Text>) -> sql.Rows<Devices> { Devices.rows().read_only() }
 

@@ -2,16 +2,16 @@
 // the records that still stand, so nothing that reads them has to know of it.
 import error
 import json { Json }
-import sql
 import uuid { Uuid }
 import server/db { Tx }
 import server/db_group
 import server/http { Created, Staff }
 import server/row
 import server/verbs { Verbs }
-import ./access { Placements }
+import ./access
 import ./dates { WholeMinute }
 import ./devices { Ownership }
+import ./handovers
 import ./main_sensors { MainSensor }
 import ./owners { Around, Change }
 import ./placements { Placement }
@@ -48,17 +48,6 @@ fn log_correction<T: Json>(
 
 // ## Placements and main sensors
 
-// Deletes these placements, and keeps a copy of each beside the entry.
-fn lose_placements(staff: Staff<Text>, edit tx: Tx, entry: Repair, which: sql.Where<Placements>) {
-  rows = access.all_placements(staff).where(which)
-  tx.execute("""
-    insert into {access.lost_placements(staff)}
-      (id, repair_id, household_id, ownership_id, room_id, starts_at)
-    select id, {entry.id}, household_id, ownership_id, room_id, starts_at from {rows}
-    """)
-  tx.execute("delete from {rows}")
-}
-
 fn cancel_placement(
   staff: Staff<Text>,
   edit tx: Tx,
@@ -67,7 +56,7 @@ fn cancel_placement(
 ) -> Created<Repair> {
   placement = error.found(tx.find<Placement>(access.all_placements(staff), id))
   entry = log_correction(staff, edit tx, :cancel, :placement, why.reason, [placement], [])
-  lose_placements(staff, edit tx, entry, "id = {id}")
+  handovers.lose_placements(staff, edit tx, entry.id, "id = {id}")
   Created(entry)
 }
 
@@ -103,41 +92,8 @@ fn change_owners(
   change: Change,
 ) -> Repair {
   entry = log_correction(staff, edit tx, action, :ownership, reason, change.before, change.after)
-  rows = access.all_ownerships(staff)
-  added = change.after.filter(each => not change.before.any(was => was.id == each.id))
-  _ = tx.insert_all(rows, added)
-  for was in change.before {
-    pass_on_placements(staff, edit tx, entry, was, change.heir_of(was))
-    if change.after.first_where(each => each.id == was.id) is some(now) {
-      tx.must_change("""
-        update {rows} set household_id = {now.household_id}, ends_at = {now.ends_at} where id = {now.id}
-        """)
-    } else {
-      tx.must_change("delete from {rows} where id = {was.id}")
-    }
-  }
-
-  for now in change.after { access.gather_placements(edit tx, now, entry.id) }
+  handovers.correct(staff, edit tx, change, entry.id)
   entry
-}
-
-// The heir starts no later than `was`, so it's the heir's placement that goes if they share a
-// minute.
-fn pass_on_placements(staff: Staff<Text>, edit tx: Tx, entry: Repair, was: Ownership, heir: Int?) {
-  its_own: sql.Where<Placements> = "household_id = {was.household_id} and ownership_id = {was.id}"
-  heir_id = heir else return lose_placements(staff, edit tx, entry, its_own)
-  if heir_id == was.id { return }
-
-  // This groups them in one pass. With a join, or a lookup for each, stale statistics can have
-  // Postgres scan all of the household's placements for every one.
-  both = access.all_placements(staff)
-    .where("household_id = {was.household_id} and ownership_id in ({heir_id}, {was.id})")
-  lose_placements(staff, edit tx, entry, """
-    id = any(array(
-      select min(put.id) filter (where put.ownership_id = {heir_id}) from {both} put
-      group by put.starts_at having count(*) = 2))
-    """)
-  tx.execute("update {access.all_placements(staff).where(its_own)} set ownership_id = {heir_id}")
 }
 
 fn cancel_ownership(

@@ -432,7 +432,7 @@ pub Migrations is db.Schema {
         """,
     ),
     db_rules.drop("placement_stays_with_its_owner"),
-    // This does for the stored placements what `access.gather_placements` does from now on.
+    // This does for the stored placements what `handovers.gather_placements` does from now on.
     db.step(
       "gather_placements",
       """

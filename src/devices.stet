@@ -11,6 +11,7 @@ import server/verbs { Verbs }
 import ./access { Household, Operator }
 import ./accounts { Added, Name }
 import ./dates { WholeMinute }
+import ./handovers
 import ./limits { Paging }
 import ./units { Celsius, Lifetime }
 
@@ -229,6 +230,6 @@ fn transfer(seller: Household, edit tx: Tx, device_id: Uuid, new: Transfer) -> C
   error.check(new.household_id != seller.id(), "The buyer has to be another household.")
   check_is_household(edit tx, new.household_id)
   limits.check_quota(ownerships.size - 1, limits.sales_of_one_device)
-  access.hand_over(seller, edit tx, device_id, new.household_id, new.starts_at)
+  handovers.sell(seller, edit tx, device_id, new.household_id, new.starts_at)
   Created(Ownership { ..copy present, ends_at: new.starts_at })
 }

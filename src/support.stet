@@ -11,6 +11,7 @@ import server/verbs { Verbs }
 import ./access { Repairs }
 import ./dates { WholeMinute }
 import ./devices { Ownership }
+import ./handovers
 import ./limits { Paging }
 import ./main_sensors { MainSensor }
 import ./placements { Placement }
@@ -87,8 +88,6 @@ fn list_ownerships(staff: Staff<Text>, device_id: Uuid, paging: Paging) -> Page<
   db.page<Ownership>(rows, "starts_at, id", paging.page())
 }
 
-// Moves the seller's end along with the buyer's start. Placements keep their dates, and any part of
-// one that's now outside its ownership stops counting.
 fn repair_ownership(staff: Staff<Text>, edit tx: Tx, id: Int, new: NewDate) -> Ownership {
   rows = access.all_ownerships(staff)
   bought = error.found(tx.find<Ownership>(rows, id))
@@ -103,15 +102,8 @@ fn repair_ownership(staff: Staff<Text>, edit tx: Tx, id: Int, new: NewDate) -> O
   }
 
   entry = log_repair(staff, edit tx, :ownership, id, bought.starts_at, new)
-  if sold is some(earlier) {
-    tx.must_change("update {rows} set ends_at = {new.starts_at} where id = {earlier.id}")
-    access.gather_placements(edit tx, Ownership { ..earlier, ends_at: new.starts_at }, entry)
-  }
-
-  repaired = Ownership { ..bought, starts_at: new.starts_at }
-  tx.must_change("update {rows} set starts_at = {new.starts_at} where id = {id}")
-  access.gather_placements(edit tx, repaired, entry)
-  repaired
+  handovers.move_start(staff, edit tx, sold, bought, new.starts_at, entry)
+  Ownership { ..bought, starts_at: new.starts_at }
 }
 
 // ## Placements and main sensors
