@@ -56,7 +56,7 @@ fn cancel_placement(
 ) -> Created<Repair> {
   placement = error.found(tx.find<Placement>(access.all_placements(staff), id))
   entry = log_correction(staff, edit tx, :cancel, :placement, why.reason, [placement], [])
-  handovers.lose_placements(staff, edit tx, entry.id, "id = {id}")
+  handovers.lose_placements(staff, edit tx, "id = {id}", entry.id)
   Created(entry)
 }
 

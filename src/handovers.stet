@@ -1,5 +1,9 @@
 // Writes each change to a device's owners, once its route has checked it: a sale, a repaired date
-// or a correction. It also settles what then becomes of the device's placements.
+// or a correction. Each then settles the device's placements in the same way:
+// - A household that loses an ownership loses its placements too.
+// - An ownership takes in those of any that's joined to it, and those of its household's that are
+//   dated in it. Any other placement stays where it is.
+// - Where that brings two together for one minute, the later ownership's stays.
 import sql
 import uuid { Uuid }
 import server/db { Tx }
@@ -44,88 +48,87 @@ pub fn move_start(
 }
 
 pub fn correct(staff: Staff<Text>, edit tx: Tx, change: Change, entry: Id<Repairs>) {
-  rows = access.all_ownerships(staff)
-  added = change.after.filter(each => not change.before.any(was => was.id == each.id))
-  _ = tx.insert_all(rows, added)
   for was in change.before {
-    pass_on_placements(staff, edit tx, entry, was, change.heir_of(was))
-    if change.after.first_where(each => each.id == was.id) is some(now) {
+    if change.heir_of(was) is not none { continue }
+    its_own: sql.Where<Placements> = "household_id = {was.household_id} and ownership_id = {was.id}"
+    lose_placements(staff, edit tx, its_own, entry)
+  }
+
+  rows = access.all_ownerships(staff)
+  for now in change.after {
+    if change.before.any(was => was.id == now.id) {
       tx.must_change("""
         update {rows} set household_id = {now.household_id}, ends_at = {now.ends_at} where id = {now.id}
         """)
     } else {
-      tx.must_change("delete from {rows} where id = {was.id}")
+      tx.insert(rows, now)
     }
+
+    joined = change.before.filter(was => was.id != now.id and change.heir_of(was) == some(now.id))
+    gather_placements(edit tx, now, entry, joined.map(was => was.id))
   }
 
-  for now in change.after { gather_placements(edit tx, now, entry) }
+  // These go last, once no placement refers to them.
+  for was in change.before {
+    if change.after.any(now => now.id == was.id) { continue }
+    tx.must_change("delete from {rows} where id = {was.id}")
+  }
 }
 
 // ## Placements
 
-// The heir starts no later than `was`, so it's the heir's placement that goes if they share a
-// minute.
-fn pass_on_placements(
-  staff: Staff<Text>,
-  edit tx: Tx,
-  entry: Id<Repairs>,
-  was: Ownership,
-  heir: Int?,
-) {
-  its_own: sql.Where<Placements> = "household_id = {was.household_id} and ownership_id = {was.id}"
-  heir_id = heir else return lose_placements(staff, edit tx, entry, its_own)
-  if heir_id == was.id { return }
-
-  // This groups them in one pass. With a join, or a lookup for each, stale statistics can have
-  // Postgres scan all of the household's placements for every one.
-  both = access.all_placements(staff)
-    .where("household_id = {was.household_id} and ownership_id in ({heir_id}, {was.id})")
-  lose_placements(staff, edit tx, entry, """
-    id = any(array(
-      select min(put.id) filter (where put.ownership_id = {heir_id}) from {both} put
-      group by put.starts_at having count(*) = 2))
-    """)
-  tx.execute("update {access.all_placements(staff).where(its_own)} set ownership_id = {heir_id}")
-}
-
-// Gives an ownership each of its household's placements of the device that's dated in it. Of two
-// for one minute, the later ownership's stays. Call it whenever an ownership gains time, with the
-// entry in the log if there is one.
-fn gather_placements(edit tx: Tx, held: Ownership, entry: Id<Repairs>?) {
+// Call it whenever an ownership gains time, with the entry in the log if there is one. `joined` are
+// the ownerships that are becoming part of it, which mustn't have been deleted yet.
+fn gather_placements(edit tx: Tx, held: Ownership, entry: Id<Repairs>?, joined: [Int] = []) {
   latest_first =
     tx.all<Int>("select id from {access.holders_ownerships(held)} order by starts_at desc")
   if latest_first == [held.id] { return }
 
-  dated = access.holders_placements(held).where("""
-    ownership_id = any({latest_first})
-      and starts_at >= {held.starts_at} and starts_at < coalesce({held.ends_at}, timestamptz 'infinity')
-    """)
-  replaced = tx.execute_all<Int>("""
-    insert into {access.lost_placements()}
-      (id, repair_id, replaced_by, household_id, ownership_id, room_id, starts_at)
-    select id, {entry}, kept_id, household_id, ownership_id, room_id, starts_at
-    from (
-      select *, first_value(id) over (
-        partition by starts_at order by array_position({latest_first}::bigint[], ownership_id)) as kept_id
-      from {dated}) put
-    where id <> kept_id returning id
-    """)
-  if not replaced.is_empty() { tx.execute("delete from {dated} where id = any({replaced})") }
-  tx.execute("update {dated} set ownership_id = {held.id} where ownership_id <> {held.id}")
+  var ways: List<sql.Where<Placements>> = [
+    """
+      ownership_id = any({latest_first})
+        and starts_at >= {held.starts_at} and starts_at < coalesce({held.ends_at}, timestamptz 'infinity')
+      """,
+  ]
+  if not joined.is_empty() { ways.push("ownership_id = any({[held.id] + joined})") }
+  gathered = access.holders_placements(held).where_any(ways)
+
+  // This ranks them in one pass. With a join, or a lookup for each, stale statistics can have
+  // Postgres scan all of the household's placements for every one.
+  latest: sql.Fragment<Keeper> = """
+    first_value(id) over (
+      partition by starts_at order by array_position({latest_first}::bigint[], ownership_id))
+    """
+  discard(edit tx, gathered, latest, entry)
+  tx.execute("update {gathered} set ownership_id = {held.id} where ownership_id <> {held.id}")
 }
 
-// Deletes these placements, and keeps a copy of each beside the entry.
+// For placements that are cancelled, or go with their ownership. None takes their place.
 pub fn lose_placements(
   staff: Staff<Text>,
   edit tx: Tx,
-  entry: Id<Repairs>,
   which: sql.Where<Placements>,
+  entry: Id<Repairs>,
 ) {
-  rows = access.all_placements(staff).where(which)
-  tx.execute("""
+  discard(edit tx, access.all_placements(staff).where(which), "null::bigint", entry)
+}
+
+// SQL for the id of the placement that keeps a row's minute, or null if none does.
+type Keeper {}
+
+// Deletes each of the rows that isn't its own keeper, and keeps a copy, as the database requires.
+fn discard(
+  edit tx: Tx,
+  rows: sql.Writable<Placements, sql.Everyone>,
+  keeper: sql.Fragment<Keeper>,
+  entry: Id<Repairs>?,
+) {
+  lost = tx.execute_all<Int>("""
     insert into {access.lost_placements()}
-      (id, repair_id, household_id, ownership_id, room_id, starts_at)
-    select id, {entry}, household_id, ownership_id, room_id, starts_at from {rows}
+      (id, repair_id, replaced_by, household_id, ownership_id, room_id, starts_at)
+    select id, {entry}, kept_id, household_id, ownership_id, room_id, starts_at
+    from (select *, {keeper} as kept_id from {rows}) put
+    where kept_id is distinct from id returning id
     """)
-  tx.execute("delete from {rows}")
+  if not lost.is_empty() { tx.execute("delete from {rows} where id = any({lost})") }
 }

@@ -238,3 +238,23 @@ test "any stored placements go by their dates at the upgrade, or once that time 
     expect test_db.rows("select 1 from lost_placement").size == 6 * 5
   })
 }
+
+test "a join keeps one placement for each minute, whether or not the household owned the device then" {
+  after_upgrade(every_mix, (ann, _, device) => {
+    expect scene.cancel(scene.add_support("sam"), "ownerships/2").status() == 201
+
+    // Her first ownership now lasts until 00:30, and has her second's placements in place of its
+    // own.
+    var ids = List<Int>(), ownerships = List<Int>()
+    for minute in 0..60 {
+      held = if minute < 30 { some(1) } else if 40 <= minute < 50 { some(5) } else { none }
+      all = anns_at(minute).filter(id => id != 1 or not anns_at(minute).has(3))
+      for was in all.last_items(if held is none { all.size } else { 1 }) {
+        ids.push(minute * 10 + was)
+        ownerships.push(held else if was == 3 { 1 } else { was })
+      }
+    }
+
+    expect placed(ann, device, "id") == ids and placed(ann, device, "ownership_id") == ownerships
+  })
+}
