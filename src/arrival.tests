@@ -18,7 +18,7 @@ data Batch { device: Int, ticks: List<Int> }
 // A device always gives the same temperature for a moment.
 fn send(devices: [Account], batch: Batch) {
   readings = batch.ticks.map(tick => {
-    ("00:{(tick / 3).zero_pad(2)}:{(tick % 3 * 20).zero_pad(2)}", "{tick * 7 % 36}.{batch.device}")
+    ("{scene.clock(tick / 3)}:{(tick % 3 * 20).zero_pad(2)}", "{tick * 7 % 36}.{batch.device}")
   })
 
   receipt =

@@ -2,12 +2,14 @@ import keys
 import tasks
 import server/scenarios { Reply }
 import ./scene {
-  Account, add_device, add_household, add_room, add_support, at, cancel, designate, history,
-  ownership, place, reassign, repair, sell, with_server,
+  Account, add_device, add_household, add_room, add_support, at, average, cancel, designate,
+  history, listed, minutes, outcome, ownership, place, reassign, repair, sell, with_server,
 }
 
 with scenarios
 with Keys, keys.KeyChecks = scene.fake_keys()
+
+const until = "02:00"  // Each report here ends then.
 
 data Start { ann: Account, sam: Account, device: Account, nursery: Int }
 
@@ -19,16 +21,9 @@ fn start() -> Start {
   _ = place(ann, device, nursery, "00:00")
   times = List.filled_by(12, i => "0{i / 6}:{i % 6}5:00")
   _ = scene.upload(device, times.map(time => (time[..], if time < "01" { "20" } else { "16" })))
-  expect (minutes(ann, nursery), average(ann, nursery)) == (115, "18.09")
+  expect (minutes(ann, nursery, until), average(ann, nursery, until)) == (115, "18.09")
   Start { ann, sam: add_support("sam"), device, nursery }
 }
-
-fn report(home: Account, room: Int) -> Reply {
-  home.client.get("/rooms/{room}/report?from={at("00:00")}&until={at("02:00")}")
-}
-
-fn minutes(home: Account, room: Int) -> Int { report(home, room).int_at("measured_minutes") }
-fn average(home: Account, room: Int) -> Text { report(home, room).json_at("average_celsius") }
 
 // `list` is "readings" or "placements".
 fn count(home: Account, device: Account, list: Str) -> Int {
@@ -42,12 +37,12 @@ test "a cancelled placement isn't a move, and its minute is free again" {
     Start { ann, sam, device, nursery } = start()
     garage = add_room(ann, "Garage")
     stray = place(ann, device, garage, "00:50")
-    expect (minutes(ann, nursery), minutes(ann, garage)) == (45, 65)
+    expect (minutes(ann, nursery, until), minutes(ann, garage, until)) == (45, 65)
 
     record = "placements/{stray.int_at("id")}"
     entry = cancel(sam, record)
     expect entry.status() == 201
-    expect (minutes(ann, nursery), minutes(ann, garage)) == (115, 0)
+    expect (minutes(ann, nursery, until), minutes(ann, garage, until)) == (115, 0)
     expect count(ann, device, "placements") == 1
     expect sam.client.get("/support/devices/{device.id}/placements").int_at("items.size") == 1
     expect entry.body
@@ -120,10 +115,8 @@ test "cancelled placements and main sensors leave room in their quotas" {
 
 // Returns each of the household's ownerships, as in "00:00-01:00", or "01:00-" for a present one.
 fn owned(home: Account) -> List<Text> {
-  listed = home.client.get("/devices")
-  List.filled_by(listed.int_at("items.size"), i => {
-    end = listed.json_at("items.{i}.ends_at")
-    "{listed.text_at("items.{i}.starts_at")[11..16]}-{if end == "null" { "" } else { end[12..17] }}"
+  listed(home.client.get("/devices"), "items", ["starts_at", "ends_at"]).map(both => {
+    "{both[11..16]}-{if both.ends_with("null") { "" } else { both[36..41] }}"
   })
 }
 
@@ -145,13 +138,13 @@ test "cancelling a sale gives its time back to the seller" {
     study = add_room(bob, "Study")
     _ = (sell(ann, device, bob, "00:30"), place(bob, device, study, "00:30"))
     _ = designate(bob, study, device.id, "00:30")
-    expect (count(bob, device, "readings"), minutes(ann, nursery)) == (9, 25)
+    expect (count(bob, device, "readings"), minutes(ann, nursery, until)) == (9, 25)
 
     (sale, before) = (ownership(sam, device, 1), ownerships(sam, device))
     entry = cancel(sam, sale)
     expect count(ann, device, "readings") == 12
-    expect (minutes(ann, nursery), average(ann, nursery)) == (115, "18.09")
-    expect never_owned(bob, device) and minutes(bob, study) == 0
+    expect (minutes(ann, nursery, until), average(ann, nursery, until)) == (115, "18.09")
+    expect never_owned(bob, device) and minutes(bob, study, until) == 0
     expect bob.client.get("/rooms/{study}/main-sensors").int_at("items.size") == 1
 
     expect (entry.status(), entry.text_at("action"), entry.text_at("kind"))
@@ -189,11 +182,11 @@ test "a reassigned ownership loses its placements for good" {
     expect count(ann, device, "readings") == 6 and never_owned(bob, device)
     expect (count(cat, device, "readings"), count(cat, device, "placements")) == (6, 0)
     _ = place(cat, device, hall, "01:00")
-    expect (minutes(cat, hall), average(cat, hall)) == (55, "16.00")
+    expect (minutes(cat, hall, until), average(cat, hall, until)) == (55, "16.00")
 
     expect reassign(sam, sale, bob).status() == 201
     expect (count(bob, device, "readings"), count(bob, device, "placements")) == (6, 0)
-    expect (minutes(bob, study), minutes(cat, hall)) == (0, 0)
+    expect (minutes(bob, study, until), minutes(cat, hall, until)) == (0, 0)
     expect repair(sam, "placements/{lost}", "01:10").status() == 404
   })
 }
@@ -207,7 +200,8 @@ test "when a device was handed back, cancelling the sale joins the seller's two 
     before = ownerships(sam, device)
     expect cancel(sam, ownership(sam, device, 1)).json_at("before") == before
     expect owned(ann) == ["00:00-"] and count(ann, device, "placements") == 2
-    expect (minutes(ann, nursery), average(ann, nursery), minutes(ann, garage)) == (85, "18.82", 25)
+    expect (minutes(ann, nursery, until), average(ann, nursery, until), minutes(ann, garage, until))
+      == (85, "18.82", 25)
   })
 }
 
@@ -219,9 +213,9 @@ test "where joined ownerships have a placement for one minute, the later one's s
     _ = (sell(ann, device, bob, "00:30"), sell(bob, device, ann, "01:00"))
     kept = place(ann, device, attic, "01:30").int_at("id")
     expect cancel(sam, ownership(sam, device, 1)).status() == 201
-    listed = ann.client.get("/devices/{device.id}/placements")
-    expect (listed.int_at("items.size"), listed.int_at("items.1.id")) == (2, kept)
-    expect [nursery, attic, garage].map(room => minutes(ann, room)) == [85, 25, 0]
+    placed = ann.client.get("/devices/{device.id}/placements")
+    expect (placed.int_at("items.size"), placed.int_at("items.1.id")) == (2, kept)
+    expect [nursery, attic, garage].map(room => minutes(ann, room, until)) == [85, 25, 0]
   })
 }
 
@@ -236,27 +230,25 @@ test "any ownership can be reassigned, and joins the household's next" {
     sale = ownership(sam, device, 1)
     expect reassign(sam, sale, cat).status() == 201
     expect owned(cat) == ["00:30-"]
-    expect (count(cat, device, "readings"), minutes(cat, hall)) == (9, 55)
+    expect (count(cat, device, "readings"), minutes(cat, hall, until)) == (9, 55)
     again = reassign(sam, sale, cat)
     expect (again.status(), again.text_at("code")) == (409, "same_owner")
 
     expect reassign(sam, ownership(sam, device, 0), dan).status() == 201
     expect count(dan, device, "readings") == 3
-    expect never_owned(ann, device) and minutes(ann, nursery) == 0
+    expect never_owned(ann, device) and minutes(ann, nursery, until) == 0
   })
 }
-
-fn refusal(reply: Reply) -> Text { "{reply.status()} {reply.text_at("code")}" }
 
 test "a missed sale can be recorded between two others" {
   with_server(() => {
     Start { ann, sam, device, nursery } = start()
     (bob, cat) = (add_household("bob"), add_household("cat"))
     _ = sell(ann, device, cat, "01:30")
-    entry = scene.record_sale(sam, device, bob, at("00:30"))
+    entry = scene.record_sale(sam, device, bob, "00:30")
     expect (entry.status(), entry.text_at("action")) == (201, "record")
     expect [ann, bob, cat].map(home => count(home, device, "readings")) == [3, 6, 3]
-    expect minutes(ann, nursery) == 25 and count(bob, device, "placements") == 0
+    expect minutes(ann, nursery, until) == 25 and count(bob, device, "placements") == 0
     expect (entry.int_at("before.size"), entry.text_at("before.0.ends_at")) == (1, at("01:30"))
     expect ownerships(sam, device)
       .starts_with("[{entry.json_at("after.0")},{entry.json_at("after.1")},")
@@ -269,14 +261,15 @@ test "a missed sale can be recorded between two others" {
       (bob, "2027-03-01T09:02:00Z", "400 in_future"),
       (sam, "2027-03-01T00:40:00Z", "400 unknown_household"),
     ] {
-      expect refusal(scene.record_sale(sam, device, buyer, starts_at)) == expected
+      expect outcome(scene.send_missed_sale(sam, device.id, buyer.id, starts_at)) == expected
     }
 
     for starts_at in ["1999-12-31T23:59:00Z", "2027-03-01T00:40:30Z"] {
-      expect scene.record_sale(sam, device, cat, starts_at).text_at("field") == "starts_at"
+      expect scene.send_missed_sale(sam, device.id, cat.id, starts_at).text_at("field")
+        == "starts_at"
     }
 
-    expect scene.record_sale(sam, ann, bob, at("00:40")).status() == 404  // She isn't a device.
+    expect scene.record_sale(sam, ann, bob, "00:40").status() == 404  // She isn't a device.
     expect log(sam).json_at("items") == "[{entry.body}]"
   })
 }
@@ -288,10 +281,10 @@ test "a missed sale is refused for its body, its device, its date, its buyer and
     blank = scene.send_missed_sale(sam, unknown, unknown, far, "")
     expect (blank.status(), blank.text_at("field")) == (400, "reason")
     expect scene.send_missed_sale(sam, unknown, unknown, far).status() == 404
-    expect refusal(scene.send_missed_sale(sam, device.id, unknown, far)) == "400 in_future"
-    expect refusal(scene.send_missed_sale(sam, device.id, unknown, at("00:00")))
+    expect outcome(scene.send_missed_sale(sam, device.id, unknown, far)) == "400 in_future"
+    expect outcome(scene.send_missed_sale(sam, device.id, unknown, at("00:00")))
       == "400 unknown_household"
-    expect refusal(scene.send_missed_sale(sam, device.id, ann.id, at("00:00")))
+    expect outcome(scene.send_missed_sale(sam, device.id, ann.id, at("00:00")))
       == "409 minute_taken"
     expect log(sam).json_at("items") == "[]"
   })
@@ -304,12 +297,12 @@ test "a missed sale joins its buyer's next ownership, or lasts until they sell" 
     study = add_room(bob, "Study")
     _ = (sell(ann, device, bob, "01:00"), place(bob, device, study, "01:00"))
     before = ownerships(sam, device)
-    entry = scene.record_sale(sam, device, bob, at("00:30"))
+    entry = scene.record_sale(sam, device, bob, "00:30")
     expect (entry.json_at("before"), entry.json_at("after")) == (before, ownerships(sam, device))
-    expect owned(bob) == ["00:30-"] and minutes(bob, study) == 55
+    expect owned(bob) == ["00:30-"] and minutes(bob, study, until) == 55
 
-    expect scene.record_sale(sam, device, cat, at("01:30")).status() == 201
-    expect (owned(bob), owned(cat), minutes(bob, study)) == (["00:30-01:30"], ["01:30-"], 25)
+    expect scene.record_sale(sam, device, cat, "01:30").status() == 201
+    expect (owned(bob), owned(cat), minutes(bob, study, until)) == (["00:30-01:30"], ["01:30-"], 25)
     expect sell(bob, device, ann, "03:00").text_at("code") == "not_owner"
     expect sell(cat, device, ann, "03:00").status() == 201
   })
@@ -347,7 +340,7 @@ test "only staff correct a record, with a reason, and a repeat under one key is 
     }
 
     for other in [sam, device] {
-      expect refusal(reassign(sam, sale, other)) == "400 unknown_household"
+      expect outcome(reassign(sam, sale, other)) == "400 unknown_household"
     }
 
     for list in ["ownerships", "placements", "main-sensors"] {
@@ -393,11 +386,11 @@ test "the quota of sales doesn't refuse a missed one, or count one that's cancel
     Start { ann, sam, device, .. } = start()
     homes = [ann, add_household("bob")]
     for n in 1..=200 {
-      _ = sell(homes[(n + 1) % 2], device, homes[n % 2], "0{n / 60}:{(n % 60).zero_pad(2)}")
+      _ = sell(homes[(n + 1) % 2], device, homes[n % 2], scene.clock(n))
     }
 
     expect sell(ann, device, homes[1], "04:00").text_at("code") == "quota_reached"
-    missed = scene.record_sale(sam, device, homes[1], at("04:00")).int_at("after.1.id")
+    missed = scene.record_sale(sam, device, homes[1], "04:00").int_at("after.1.id")
     for record in ["ownerships/{missed}", "ownerships/2"] {
       expect cancel(sam, record).status() == 201
     }
@@ -412,9 +405,7 @@ test "of one correction that's sent several times at once, only one is made" {
     (bob, cat) = (add_household("bob"), add_household("cat"))
     stray = "placements/{place(ann, device, none, "00:10").int_at("id")}"
     expect tasks.map_index(3, _ => cancel(sam, stray).status()).sorted() == [201, 404, 404]
-    expect tasks
-        .map_index(3, _ => scene.record_sale(sam, device, bob, at("01:00")).status())
-        .sorted()
+    expect tasks.map_index(3, _ => scene.record_sale(sam, device, bob, "01:00").status()).sorted()
       == [201, 409, 409]
     sale = ownership(sam, device, 1)
     _ = place(bob, device, none, "01:00")
@@ -442,7 +433,7 @@ fn Call.send(self, sam: Account, homes: [Account], device: Account) -> Reply {
   match self {
     :cancel(id) => cancel(sam, "ownerships/{id}")
     :reassign(id, home) => reassign(sam, "ownerships/{id}", homes[home])
-    :record_sale(home, hour) => scene.record_sale(sam, device, homes[home], at("0{hour}:00"))
+    :record_sale(home, hour) => scene.record_sale(sam, device, homes[home], "0{hour}:00")
     :move(id, hour) => repair(sam, "ownerships/{id}", "0{hour}:00")
     :sell(seller, buyer, hour) => sell(homes[seller], device, homes[buyer], "0{hour}:00")
     :place(home, hour) => place(homes[home], device, none, "0{hour}:00")
@@ -480,7 +471,7 @@ test "a device has one owner at a time, whatever corrections, sales and placemen
       if placed.status() == 404 { continue }
       for p in 0..placed.int_at("items.size") {
         date = placed.text_at("items.{p}.starts_at")
-        starts = List.filled_by(last + 1, i => found.text_at("items.{i}.starts_at"))
+        starts = listed(found, "items", ["starts_at"])
         then = starts.find_last_where(start => start <= date) else continue
         if found.text_at("items.{then}.household_id") == home.id {
           expect placed.int_at("items.{p}.ownership_id") == found.int_at("items.{then}.id")

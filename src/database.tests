@@ -22,30 +22,30 @@ fn record_dates() -> (Account, List<Text>) {
   (scene.add_support("sam"), ["placements/{placement}", "main-sensors/{choice}", "ownerships/2"])
 }
 
-// Returns the name of the rule that refuses the statement.
-fn refusal(statement: Sql) -> Text {
+// Returns the name of the rule that refuses the statement, or "none".
+fn rule_broken_by(statement: Sql) -> Text {
   run_sql(statement) catch e { return "{e}".trim_prefix("it broke the rule ") }
   "none"
 }
 
 // Tries to set each of the three dates to 02:00.
 fn expect_unlogged_changes_are_refused() {
-  expect refusal("""
+  expect rule_broken_by("""
     update ownership set
       starts_at = case when id = 2 then '2027-03-01T02:00Z' else starts_at end,
       ends_at = case when id = 1 then timestamptz '2027-03-01T02:00Z' end
     """)
     .ends_with("_is_logged")
-  expect refusal("update placement set starts_at = '2027-03-01T02:00Z'")
+  expect rule_broken_by("update placement set starts_at = '2027-03-01T02:00Z'")
     == "placement_start_is_logged"
-  expect refusal("update main_sensor set starts_at = '2027-03-01T02:00Z'")
+  expect rule_broken_by("update main_sensor set starts_at = '2027-03-01T02:00Z'")
     == "main_sensor_start_is_logged"
 }
 
 test "a date can't be changed with no entry in the log, even as an earlier repair changed it" {
   with_server(() => {
     (sam, records) = record_dates()
-    expect refusal("update ownership set starts_at = '2027-03-01T02:00Z' where id = 1")
+    expect rule_broken_by("update ownership set starts_at = '2027-03-01T02:00Z' where id = 1")
       == "ownership_start_is_logged"
     expect_unlogged_changes_are_refused()
 
@@ -60,23 +60,24 @@ test "a date can't be changed with no entry in the log, even as an earlier repai
 test "a sale's date can't be changed by putting in an owner, or by replacing a record" {
   with_server(() => {
     _ = record_dates()
-    expect refusal("""
+    expect rule_broken_by("""
       with cut as (update ownership set ends_at = '2027-03-01T04:00Z' where id = 1)
       insert into ownership (device_id, household_id, starts_at, ends_at)
       select device_id, household_id, '2027-03-01T04:00Z', starts_at from ownership where id = 2
       """)
       == "ownership_change_is_logged"
-    expect refusal("delete from placement") == "placement_loss_is_kept"
-    expect refusal("delete from main_sensor") == "main_sensor_loss_is_logged"
-    expect refusal("update placement set id = 1") == "placement_stays_with_its_household"
-    expect refusal("update main_sensor set room_id = (select id from room where name = 'Shed')")
-      == "main_sensor_is_the_same"
-    expect refusal(
+    expect rule_broken_by("delete from placement") == "placement_loss_is_kept"
+    expect rule_broken_by("delete from main_sensor") == "main_sensor_loss_is_logged"
+    expect rule_broken_by("update placement set id = 1") == "placement_stays_with_its_household"
+    expect rule_broken_by(
+      "update main_sensor set room_id = (select id from room where name = 'Shed')"
+    ) == "main_sensor_is_the_same"
+    expect rule_broken_by(
       "update ownership set household_id = (select id from account where name = 'ann')"
     ) == "ownership_change_is_logged"
 
     _ = scene.add_device(scene.add_household("cy"), "T-2")
-    expect refusal("delete from ownership where id = (select max(id) from ownership)")
+    expect rule_broken_by("delete from ownership where id = (select max(id) from ownership)")
       == "ownership_loss_is_logged"
   })
 }
@@ -85,24 +86,24 @@ test "an entry in the log needs its change, a reason and a member of staff, and 
   with_server(() => {
     (sam, records) = record_dates()
     expect repair(sam, records[0], "02:00").status() == 200
-    expect refusal("""
+    expect rule_broken_by("""
       insert into repair (kind, record_id, old_starts_at, new_starts_at, reason, made_by)
       select kind, record_id, new_starts_at, '2027-03-01T03:00Z', reason, made_by from repair
       """)
       == "move_was_made"
-    expect refusal("""
+    expect rule_broken_by("""
       insert into repair (kind, record_id, old_starts_at, new_starts_at, reason, made_by)
       select kind, record_id, new_starts_at, new_starts_at, '', made_by from repair
       """)
       == "repair_is_by_staff"
-    expect refusal("""
+    expect rule_broken_by("""
       insert into repair (kind, record_id, old_starts_at, new_starts_at, reason, made_by)
       select kind, record_id, new_starts_at, new_starts_at, reason, account.id
       from repair, account where account.name = 'ann'
       """)
       == "repair_is_by_staff"
-    expect refusal("update repair set reason = 'none'") == "repair_is_final"
-    expect refusal("truncate repair") != "none"
+    expect rule_broken_by("update repair set reason = 'none'") == "repair_is_final"
+    expect rule_broken_by("truncate repair") != "none"
     expect sam.client.get("/support/repairs").int_at("items.size") == 1
   })
 }
@@ -173,13 +174,13 @@ test "a date that was repaired before there were corrections is still in the log
 test "a placement or a main sensor is only deleted along with an entry that keeps it as it was" {
   with_server(() => {
     (sam, records) = record_dates()
-    expect refusal("""
+    expect rule_broken_by("""
       insert into repair (action, kind, reason, made_by, before, after, first_id)
       select 'cancel', 'placement', 'why', 'operator', json_agg(placement), '[]', min(id)
       from placement
       """)
       == "correction_was_made"
-    expect refusal("""
+    expect rule_broken_by("""
       with gone as (delete from main_sensor returning id, room_id, starts_at)
       insert into repair (action, kind, reason, made_by, before, after, first_id)
       select 'cancel', 'main_sensor', 'why', 'operator', json_agg(gone), '[]', min(id)
@@ -190,7 +191,7 @@ test "a placement or a main sensor is only deleted along with an entry that keep
     // An earlier entry won't do.
     expect scene.cancel(sam, records[1]).status() == 201
     expect repair(sam, records[2], "06:00").status() == 200
-    expect refusal("""
+    expect rule_broken_by("""
       with gone as (delete from placement returning *)
       insert into lost_placement
       select id, (select min(id) from repair), household_id, ownership_id, room_id, starts_at
@@ -199,8 +200,8 @@ test "a placement or a main sensor is only deleted along with an entry that keep
       == "placement_loss_is_kept"
 
     expect scene.cancel(sam, records[0]).status() == 201
-    expect refusal("update lost_placement set room_id = null") == "lost_placement_is_final"
-    expect refusal("delete from lost_placement") == "lost_placement_is_kept"
+    expect rule_broken_by("update lost_placement set room_id = null") == "lost_placement_is_final"
+    expect rule_broken_by("delete from lost_placement") == "lost_placement_is_kept"
   })
 }
 
@@ -212,24 +213,24 @@ test "an owner only changes as the latest entry says, and takes over nobody's pl
       expect scene.reassign(sam, "ownerships/2", home).status() == 201
     }
 
-    expect refusal("""
+    expect rule_broken_by("""
       update ownership set household_id = (select id from account where name = 'di') where id = 2
       """)
       == "ownership_change_is_logged"
-    expect refusal("""
+    expect rule_broken_by("""
       insert into repair (action, kind, reason, made_by, before, after, first_id)
       select action, kind, reason, made_by, after, before, first_id
       from repair order by id desc limit 1
       """)
       == "correction_was_made"
-    expect refusal("""
+    expect rule_broken_by("""
       update placement set room_id = null, ownership_id = 2,
         household_id = (select id from account where name = 'cy')
       """)
       == "placement_stays_with_its_household"
 
     expect scene.place(cy, scene.add_device(cy, "T-2"), none, "06:00").status() == 201
-    expect refusal("update placement set ownership_id = 2 where ownership_id = 3")
+    expect rule_broken_by("update placement set ownership_id = 2 where ownership_id = 3")
       == "placement_stays_with_its_household"
   })
 }
@@ -240,10 +241,13 @@ test "a placement only changes ownership by its date or a join, and only gives w
     (device, _) = (scene.add_device(ann, "T-1"), scene.add_device(ann, "T-2"))
     _ = (scene.sell(ann, device, bo, "02:00"), scene.sell(bo, device, ann, "03:00"))
     _ = (scene.place(ann, device, none, "01:00"), scene.place(ann, device, none, "04:00"))
-    expect refusal("update placement set ownership_id = 1") == "placement_stays_with_its_household"
-    expect refusal("update placement set ownership_id = 2") == "placement_stays_with_its_household"
-    expect refusal("update placement set ownership_id = 4") == "placement_stays_with_its_household"
-    expect refusal("""
+    expect rule_broken_by("update placement set ownership_id = 1")
+      == "placement_stays_with_its_household"
+    expect rule_broken_by("update placement set ownership_id = 2")
+      == "placement_stays_with_its_household"
+    expect rule_broken_by("update placement set ownership_id = 4")
+      == "placement_stays_with_its_household"
+    expect rule_broken_by("""
       with gone as (delete from placement where ownership_id = 1 returning *)
       insert into lost_placement (id, replaced_by, household_id, ownership_id, starts_at)
       select id, (select id from placement where ownership_id = 4), household_id, ownership_id, starts_at
@@ -252,7 +256,7 @@ test "a placement only changes ownership by its date or a join, and only gives w
       == "lost_placement_has_a_cause"
 
     // This is a proper join, but for the placement going to the other device.
-    expect refusal("""
+    expect rule_broken_by("""
       with moved as (update placement set ownership_id = 2 where ownership_id = 4),
         gone as (delete from ownership where id in (3, 4)),
         joined as (update ownership set ends_at = null where id = 1 returning *)

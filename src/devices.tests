@@ -111,8 +111,7 @@ test "a household sells one device at most 100 times" {
     homes = [add_household("ann"), add_household("bo")]
     device = scene.add_device(homes[0], "T-1")
     for n in 1..=201 {
-      time = "0{n / 60}:{(n % 60).zero_pad(2)}"
-      reply = scene.sell(homes[(n + 1) % 2], device, homes[n % 2], time)
+      reply = scene.sell(homes[(n + 1) % 2], device, homes[n % 2], scene.clock(n))
       expect reply.status() == if n <= 200 { 201 } else { 409 }
     }
   })

@@ -6,10 +6,15 @@ import server/scenarios { Reply }
 import server/test_db
 import ./database
 import ./main
-import ./scene { Account, add_room, at, ownership, place, reassign, record_sale, repair, sell }
+import ./scene {
+  Account, add_room, average, listed, minutes, ownership, place, reassign, record_sale, repair,
+  sell,
+}
 
 with scenarios
 with Keys, keys.KeyChecks = scene.fake_keys()
+
+const until = "01:00"  // Each report here ends then.
 
 data Start { ann: Account, bob: Account, sam: Account, device: Account, nursery: Int, garage: Int }
 
@@ -26,38 +31,32 @@ fn with_garage(check: fn(Start)) {
     (nursery, garage) = (add_room(ann, "Nursery"), add_room(ann, "Garage"))
     _ = (place(ann, device, nursery, "00:00"), place(ann, device, garage, "00:30"))
     upload_four(device)
-    expect (minutes(ann, nursery), minutes(ann, garage)) == (25, 25)
+    expect (minutes(ann, nursery, until), minutes(ann, garage, until)) == (25, 25)
     check(Start { ann, bob, sam: scene.add_support("sam"), device, nursery, garage })
   })
 }
 
-fn report(home: Account, room: Int) -> Reply {
-  home.client.get("/rooms/{room}/report?from={at("00:00")}&until={at("01:00")}")
-}
-
-fn minutes(home: Account, room: Int) -> Int { report(home, room).int_at("measured_minutes") }
-fn average(home: Account, room: Int) -> Text { report(home, room).json_at("average_celsius") }
-
 // Returns that field of each placement that the household lists.
 fn placed(home: Account, device: Account, field: Str) -> List<Int> {
-  listed = home.client.get("/devices/{device.id}/placements")
-  List.filled_by(listed.int_at("items.size"), i => listed.int_at("items.{i}.{field}"))
+  listed(home.client.get("/devices/{device.id}/placements"), "items", [field])
+    .map(value => value.to_int() else panic("it's an id"))
 }
 
 test "a placement still counts after support records a loan, and can move to either side of it" {
   with_garage(start => {
     Start { ann, bob, sam, device, nursery, garage } = start
     ids = placed(ann, device, "id")
-    _ = record_sale(sam, device, bob, at("00:10"))
-    back = record_sale(sam, device, ann, at("00:20")).int_at("after.1.id")
-    expect (minutes(ann, nursery), minutes(ann, garage), average(ann, garage)) == (5, 25, "10.00")
+    _ = record_sale(sam, device, bob, "00:10")
+    back = record_sale(sam, device, ann, "00:20").int_at("after.1.id")
+    expect (minutes(ann, nursery, until), minutes(ann, garage, until), average(ann, garage, until))
+      == (5, 25, "10.00")
     expect placed(ann, device, "id") == ids and placed(ann, device, "ownership_id") == [1, back]
     expect bob.client.get("/devices/{device.id}/readings").int_at("items.size") == 1
     expect placed(bob, device, "id").is_empty()
 
     record = "placements/{ids[1]}"
     expect repair(sam, record, "00:21").int_at("ownership_id") == back
-    expect (minutes(ann, garage), average(ann, garage)) == (38, "11.71")
+    expect (minutes(ann, garage, until), average(ann, garage, until)) == (38, "11.71")
     for (time, code) in [("00:15", "not_owned_then"), ("00:00", "minute_taken")] {
       refused = repair(sam, record, time)
       expect (refused.status(), refused.text_at("code")) == (409, code)
@@ -65,7 +64,7 @@ test "a placement still counts after support records a loan, and can move to eit
 
     moved = repair(sam, record, "00:08")
     expect (moved.status(), moved.int_at("ownership_id")) == (200, 1)
-    expect (minutes(ann, nursery), minutes(ann, garage)) == (3, 0)
+    expect (minutes(ann, nursery, until), minutes(ann, garage, until)) == (3, 0)
   })
 }
 
@@ -73,11 +72,12 @@ test "a placement still counts after the households record a loan late, and can 
   with_garage(start => {
     Start { ann, bob, device, garage, .. } = start
     _ = (sell(ann, device, bob, "00:10"), sell(bob, device, ann, "00:20"))
-    expect minutes(ann, garage) == 25
+    expect minutes(ann, garage, until) == 25
 
     attic = add_room(ann, "Attic")
     _ = place(ann, device, attic, "00:30")
-    expect (placed(ann, device, "id").size, minutes(ann, attic), minutes(ann, garage)) == (2, 25, 0)
+    expect (placed(ann, device, "id").size, minutes(ann, attic, until), minutes(ann, garage, until))
+      == (2, 25, 0)
   })
 }
 
@@ -85,7 +85,7 @@ test "as a loan's dates are moved, a placement counts whenever its household own
   with_garage(start => {
     Start { ann, bob, sam, device, garage, .. } = start
     _ = (sell(ann, device, bob, "00:40"), sell(bob, device, ann, "00:50"))
-    expect minutes(ann, garage) == 5
+    expect minutes(ann, garage, until) == 5
     for (sale, time, expected) in [
       (1, "00:10", 0),
       (2, "00:32", 0),
@@ -94,7 +94,7 @@ test "as a loan's dates are moved, a placement counts whenever its household own
       (1, "00:40", 5),
     ] {
       expect repair(sam, ownership(sam, device, sale), time).status() == 200
-      expect minutes(ann, garage) == expected
+      expect minutes(ann, garage, until) == expected
     }
   })
 }
@@ -108,9 +108,9 @@ test "a placement joins an ownership that's reassigned to its household, and is 
 
     sale = ownership(sam, device, 2)
     expect reassign(sam, sale, ann).status() == 201
-    expect minutes(ann, garage) == 25
+    expect minutes(ann, garage, until) == 25
     for home in [cat, ann] { expect reassign(sam, sale, home).status() == 201 }
-    expect minutes(ann, garage) == 0 and placed(ann, device, "room_id") == [nursery]
+    expect minutes(ann, garage, until) == 0 and placed(ann, device, "room_id") == [nursery]
   })
 }
 
@@ -157,7 +157,7 @@ const nursery_and_garage: Sql = """
 test "a placement that a loan had blanked counts after the upgrade" {
   after_upgrade([nursery_and_garage], (ann, _, device) => {
     upload_four(device)
-    expect minutes(ann, 2) == 25
+    expect minutes(ann, 2, until) == 25
   })
 }
 
@@ -169,7 +169,7 @@ test "a blanked placement that had been recorded again is replaced by the upgrad
   after_upgrade([nursery_and_garage, attic], (ann, _, device) => {
     upload_four(device)
     expect placed(ann, device, "room_id") == [1, 3]
-    expect (minutes(ann, 3), minutes(ann, 2)) == (25, 0)
+    expect (minutes(ann, 3, until), minutes(ann, 2, until)) == (25, 0)
   })
 }
 

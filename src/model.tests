@@ -7,7 +7,7 @@ import keys
 import time
 import server/scenarios { Reply }
 import ./report { window }
-import ./scene { Account, at, with_server }
+import ./scene { Account, at, clock, listed, outcome, with_server }
 
 with scenarios
 with Keys, keys.KeyChecks = scene.fake_keys()
@@ -106,8 +106,6 @@ fn Model.source(self, home: Int, room: Int, minute: Int) -> Source? {
 }
 
 data World { homes: List<Account>, rooms: List<List<Int>>, devices: List<Account>, staff: Account }
-
-fn clock(minute: Int) -> Text { "00:{minute.zero_pad(2)}" }
 
 // A minute that's negative is on an earlier day.
 fn moment(minute: Int) -> Text {
@@ -267,11 +265,6 @@ fn Model.join_sales(edit self) {
   }
 }
 
-// Returns the status and the code of a refusal.
-fn outcome(reply: Reply) -> Text {
-  if reply.status() == 201 { "made" } else { "{reply.status()} {reply.text_at("code")}" }
-}
-
 // Returns the entry's action and kind, or none if the correction is refused.
 fn Model.amend(edit self, world: World, correction: Correction) -> (Text, Text)? {
   match correction {
@@ -304,7 +297,7 @@ fn Model.amend(edit self, world: World, correction: Correction) -> (Text, Text)?
       }
 
       expect outcome(
-        scene.record_sale(world.staff, world.devices[device], world.homes[home], moment(minute))
+        scene.record_sale(world.staff, world.devices[device], world.homes[home], clock(minute))
       ) == expected
       if expected != "made" { return none }
       @add_sale(device, home, minute)
@@ -377,13 +370,6 @@ fn runs<T: Equal + Copy>(from: Int, values: [T]) -> List<Run<T>> {
   }
 
   found
-}
-
-// Returns the named fields of each item of a list in a reply, with spaces between them.
-fn listed(reply: Reply, list: Str, fields: [Str]) -> List<Text> {
-  List.filled_by(reply.int_at("{list}.size"), i => {
-    fields.map(field => reply.json_at("{list}.{i}.{field}").replace(`"`, "")).join(" ")
-  })
 }
 
 fn is_to_nearest_hundredth(shown: Str, total: Int, count: Int) -> Bool {

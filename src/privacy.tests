@@ -3,7 +3,7 @@
 import keys
 import server/scenarios
 import server/two_worlds
-import ./scene { Account, at, designate, place, sell, upload, with_server }
+import ./scene { Account, at, clock, designate, place, sell, upload, with_server }
 
 with scenarios
 with Keys, keys.KeyChecks = scene.fake_keys()
@@ -40,7 +40,6 @@ type Deeds = List<(When, Deed)> where it.size <= 16
 const sales: List<Int> = [3, 6, 9]
 
 fn owner_at(minute: Int) -> Int { sales.count(sale => sale <= minute) % 2 }
-fn clock(minute: Int) -> Text { "00:{minute.zero_pad(2)}" }
 
 fn act(home: Account, room: Int, device: Account, minute: Int, deed: Deed) {
   time = clock(minute)

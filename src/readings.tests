@@ -3,22 +3,17 @@ import tasks
 import time
 import server/scenarios { Reply, kill, start }
 import server/test_db
-import ./scene { Account, add_device, add_household, with_server }
+import ./scene { Account, add_device, add_household, listed, with_server }
 import ./units { Degrees }
 
 with scenarios
 with Keys, keys.KeyChecks = scene.fake_keys()
 
 fn seen(home: Account, device: Account) -> Text {
-  listed = home.client.get("/devices/{device.id}/readings")
-  List.filled_by(listed.int_at("items.size"), i => listed.json_at("items.{i}.celsius")).join(" ")
+  listed(home.client.get("/devices/{device.id}/readings"), "items", ["celsius"]).join(" ")
 }
 
-fn rejections(receipt: Reply) -> List<Text> {
-  List.filled_by(receipt.int_at("rejected.size"), i => {
-    "{receipt.int_at("rejected.{i}.index")} {receipt.text_at("rejected.{i}.reason")}"
-  })
-}
+fn rejections(receipt: Reply) -> List<Text> { listed(receipt, "rejected", ["index", "reason"]) }
 
 test "readings that are uploaded after a sale go to whoever owned the device when they were taken" {
   with_server(() => {
@@ -62,9 +57,7 @@ test "pages of any size have each of a household's readings once, oldest first" 
       var pages = List<List<Text>>(), after = ""
       loop {
         page = ann.client.get("/devices/{device.id}/readings?limit={limit}&after={after}")
-        pages.push(
-          List.filled_by(page.int_at("items.size"), i => page.json_at("items.{i}.celsius"))
-        )
+        pages.push(listed(page, "items", ["celsius"]))
         if not page.body.contains(`"next"`) { break }
         after = page.text_at("next")
       }
@@ -250,12 +243,8 @@ fn with_nursery(check: fn(Account, Int, Account)) {
 
 // The readings are a minute apart, from midnight.
 fn upload_in_turn(device: Account, temperatures: [Str]) -> Reply {
-  times = List.filled_by(temperatures.size, minute => "00:{minute.zero_pad(2)}:00")
+  times = List.filled_by(temperatures.size, minute => "{scene.clock(minute)}:00")
   scene.upload(device, List.filled_by(times.size, i => (times[i][..], temperatures[i])))
-}
-
-fn first_hour(home: Account, room: Int) -> Reply {
-  home.client.get("/rooms/{room}/report?from={scene.at("00:00")}&until={scene.at("01:00")}")
 }
 
 test "a temperature with more than two places is stored, with the rest of its batch" {
@@ -307,7 +296,7 @@ test "a history and a report use the rounded temperature" {
   with_nursery((ann, room, device) => {
     expect scene.upload(device, [("00:00:00", "17.996"), ("00:30:00", "17.994")]).status() == 200
     expect scene.history(ann, room, "00:00", "01:00") == "00:00=18 00:30=17.99"
-    report = first_hour(ann, room)
+    report = scene.report(ann, room, "01:00")
     expect (report.int_at("measured_minutes"), report.int_at("minutes_too_cold")) == (60, 30)
     expect report.json_at("hours_outside_comfort") == "0.50"
     expect report.json_at("average_celsius") == "18.00"
@@ -326,11 +315,11 @@ test "a null is rejected by itself, and stores nothing" {
     )
     expect receipt.int_at("added") == 1
     expect rejections(receipt) == ["1 no_temperature", "2 clock_not_set"]
-    expect first_hour(ann, room).int_at("measured_minutes") == 30
+    expect scene.minutes(ann, room, "01:00") == 30
 
     expect scene.upload(device, [("00:00:00", "null"), ("00:10:00", "19")]).body
       == `{"added":1,"duplicates":0,"rejected":[{"index":0,"reason":"no_temperature"}]}`
-    report = first_hour(ann, room)
+    report = scene.report(ann, room, "01:00")
     expect (report.int_at("measured_minutes"), report.json_at("average_celsius")) == (40, "19.25")
   })
 }

@@ -10,6 +10,8 @@ import server/test_db
 import ./database
 import ./main
 
+// ## The server and its accounts
+
 const admin_token: Str = "the operator's token for tests"
 
 // The test database accepts any client, so its password is empty.
@@ -40,10 +42,6 @@ fn add_account(name: Str, role: Str) -> Account {
 pub fn add_household(name: Str) -> Account { add_account(name, "household") }
 pub fn add_support(name: Str) -> Account { add_account(name, "support") }
 
-pub fn add_room(home: Account, name: Str) -> Int {
-  home.client.post("/rooms", json.object().put("name", name).finish()).int_at("id")
-}
-
 // Writes to the database behind the server's back.
 pub fn run_sql(statement: Sql) {
   with db.Pool = db.new_pool(), db.Db = test_db.of_scene() {
@@ -51,12 +49,24 @@ pub fn run_sql(statement: Sql) {
   }
 }
 
+// ## Times
+
 // Returns a time of day, such as "06:30", on the day that a scene starts.
 pub fn at(time: Str) -> Text { "2027-03-01T{time}:00.000Z" }
+
+// Returns the time of day that many minutes after midnight.
+pub fn clock(minute: Int) -> Text { "{(minute / 60).zero_pad(2)}:{(minute % 60).zero_pad(2)}" }
 
 // `to` is a time of day, such as "00:49:59", on the day that a scene starts.
 pub fn set_clock(to: Str) {
   scenarios.move_clock((time.parse("2027-03-01T{to}Z") else panic("it's a time")) - Clock.now())
+}
+
+// ## Calls
+// Each `time` is a time of day, as for `at`.
+
+pub fn add_room(home: Account, name: Str) -> Int {
+  home.client.post("/rooms", json.object().put("name", name).finish()).int_at("id")
 }
 
 // The owner has had it since midnight.
@@ -96,17 +106,6 @@ pub fn designate(home: Account, room: Int, device_id: Str?, time: Str) -> Reply 
   home.client.post("/rooms/{room}/main-sensors", body)
 }
 
-// Returns a room's history with each stretch as its start and its temperature, or a ? for unknown.
-pub fn history(home: Account, room: Int, from: Str, until: Str) -> Text {
-  reply = home.client.get("/rooms/{room}/history?from={at(from)}&until={at(until)}")
-  List
-    .filled_by(reply.int_at("stretches.size"), i => {
-      celsius = reply.json_at("stretches.{i}.celsius").replace("null", "?").trim_suffix(".00")
-      "{reply.text_at("stretches.{i}.from")[11..16]}={celsius}"
-    })
-    .join(" ")
-}
-
 // `record` is a path below /support, such as "ownerships/2".
 pub fn repair(staff: Account, record: Str, time: Str) -> Reply {
   body = json.object().put("starts_at", at(time)).put("reason", "wrong date").finish()
@@ -127,8 +126,8 @@ pub fn ownership(staff: Account, device: Account, n: Int) -> Text {
   "ownerships/{staff.client.get("/support/devices/{device.id}/ownerships").int_at("items.{n}.id")}"
 }
 
-pub fn record_sale(staff: Account, device: Account, buyer: Account, starts_at: Str) -> Reply {
-  send_missed_sale(staff, device.id, buyer.id, starts_at)
+pub fn record_sale(staff: Account, device: Account, buyer: Account, time: Str) -> Reply {
+  send_missed_sale(staff, device.id, buyer.id, at(time))
 }
 
 // Sends each field as it's given, for one that's wrong or a date on another day.
@@ -145,4 +144,49 @@ pub fn send_missed_sale(
     .put("reason", reason)
     .finish()
   staff.client.post("/support/devices/{device_id}/transfers", body)
+}
+
+// ## Reading replies
+
+// Returns "made" for a 201, and otherwise the status and the code, as in "409 same_owner".
+pub fn outcome(reply: Reply) -> Text {
+  if reply.status() == 201 { "made" } else { "{reply.status()} {reply.text_at("code")}" }
+}
+
+// Returns the named fields of each item of a list in a reply, with spaces between them. A text
+// loses its quotes, unless it would then pass for a number.
+pub fn listed(reply: Reply, list: Str, fields: [Str]) -> List<Text> {
+  List.filled_by(reply.int_at("{list}.size"), i => {
+    values = fields.map(field => {
+      value = reply.json_at("{list}.{i}.{field}")
+      bare = value.replace(`"`, "")
+      if bare.to_float() is none { bare } else { value }
+    })
+
+    values.join(" ")
+  })
+}
+
+// Returns a room's history with each stretch as its start and its temperature, or a ? for unknown.
+pub fn history(home: Account, room: Int, from: Str, until: Str) -> Text {
+  reply = home.client.get("/rooms/{room}/history?from={at(from)}&until={at(until)}")
+  List
+    .filled_by(reply.int_at("stretches.size"), i => {
+      celsius = reply.json_at("stretches.{i}.celsius").replace("null", "?").trim_suffix(".00")
+      "{reply.text_at("stretches.{i}.from")[11..16]}={celsius}"
+    })
+    .join(" ")
+}
+
+// Returns a room's report from midnight.
+pub fn report(home: Account, room: Int, until: Str) -> Reply {
+  home.client.get("/rooms/{room}/report?from={at("00:00")}&until={at(until)}")
+}
+
+pub fn minutes(home: Account, room: Int, until: Str) -> Int {
+  report(home, room, until).int_at("measured_minutes")
+}
+
+pub fn average(home: Account, room: Int, until: Str) -> Text {
+  report(home, room, until).json_at("average_celsius")
 }
