@@ -1,9 +1,8 @@
 #!/usr/bin/env python3
 """Fills each quota of dates, and then has every route that reads or corrects them answer quickly."""
-import time
-
 from client import (
-    ADMIN, MONTH, YEAR, add_device, add_household, at, call, sql, upload, with_server_and_psql,
+    ADMIN, MONTH, YEAR, add_device, add_household, at, call, missed_sale, sale, sql, timed, upload,
+    with_server_and_psql,
 )
 
 # Each read takes about a second at most, unless its work grows faster than what's stored.
@@ -11,9 +10,7 @@ MOST_SECONDS = 10
 
 
 def quickly(token, path, body=None):
-    began = time.monotonic()
-    reply = call(token, path, body)
-    took = time.monotonic() - began
+    reply, took = timed(token, path, body, is_printed=body is not None)
     assert took < MOST_SECONDS, f"{path} took {took:.0f} s"
     return reply
 
@@ -43,8 +40,8 @@ def traded():
     device = add_device("traded", ann, anns, room)
     upload(device, 20, range(MONTH))
     for back in range(400, 40_001, 400):
-        call(anns, f"/devices/{device}/transfers", {"household_id": bo, "starts_at": at(back - 1)})
-        call(bos, f"/devices/{device}/transfers", {"household_id": ann, "starts_at": at(back)})
+        call(anns, *sale(device, bo, back - 1))
+        call(bos, *sale(device, ann, back))
         call(anns, f"/devices/{device}/placements", {"room_id": room, "starts_at": at(back)})
 
     history = quickly(anns, f"/rooms/{room}/history?from={at(0)}&until={at(MONTH)}")
@@ -106,26 +103,25 @@ def corrected():
     room = call(eds, "/rooms", {"name": "Hall"})["id"]
     device = add_device("corrected", ed, eds, room)
     for seller, buyer, minute in [(eds, flo, 10_000), (flos, ed, 20_000), (eds, gus, 30_000)]:
-        call(seller, f"/devices/{device}/transfers", {"household_id": buyer, "starts_at": at(minute)})
+        call(seller, *sale(device, buyer, minute))
     sql(f"""
         insert into placement (household_id, ownership_id, starts_at)
         select household_id, id, timestamptz '{at(0)}' + (n + 5000 * (starts_at > '{at(0)}')::int) * interval '1 minute'
         from ownership, generate_series(1, 9999) n where device_id = '{device}'""")
 
+    reason = "x" * 1000
+
     def correct(path, **fields):
-        began = time.monotonic()
-        entry = quickly(ADMIN, f"/support/{path}", {**fields, "reason": "x" * 1000})
-        print(f"{time.monotonic() - began:.2f} s: {path}")
-        return entry
+        return quickly(ADMIN, f"/support/{path}", {**fields, "reason": reason})
 
     first, second, _, _ = call(ADMIN, f"/support/devices/{device}/ownerships")["items"]
     correct(f"ownerships/{second['id']}/cancel")
     assert len(placements(eds, device)) == 15_000
     read_everything(eds, room, device)
-    sale = correct(f"devices/{device}/transfers", household_id=gus, starts_at=at(25_000))
+    entry = quickly(ADMIN, *missed_sale(device, gus, 25_000, reason))
     assert len(placements(homes[2][1], device)) == 9_999
     correct(f"ownerships/{first['id']}/reassign", household_id=flo)
-    correct(f"ownerships/{sale['after'][1]['id']}/cancel")
+    correct(f"ownerships/{entry['after'][1]['id']}/cancel")
     assert len(placements(flos, device)) == 0
 
 
@@ -135,26 +131,21 @@ def lent():
     room = call(hals, "/rooms", {"name": "Hall"})["id"]
     device = add_device("lent", hal, hals, room)
 
-    def sell(token, buyer, minute, **fields):
-        path, began = f"{'/support' * (token == ADMIN)}/devices/{device}/transfers", time.monotonic()
-        quickly(token, path, {"household_id": buyer, "starts_at": at(minute), **fields})
-        print(f"{time.monotonic() - began:.2f} s: {path}")
-
     def expect_all_in_last():
         owners = call(ADMIN, f"/support/devices/{device}/ownerships")["items"]
         found = [each["ownership_id"] for each in placements(hals, device)]
         assert found == [owners[0]["id"]] + [owners[-1]["id"]] * 9_999
 
     for token, buyer, minute in [(hals, ida, 1), (idas, hal, 2), (hals, ida, 3)]:
-        sell(token, buyer, minute)
+        quickly(token, *sale(device, buyer, minute))
     sql(f"""
         insert into placement (household_id, ownership_id, starts_at)
         select household_id, id, timestamptz '{at(10)}' + n * interval '1 minute'
         from ownership, generate_series(1, 9999) n where household_id = '{hal}'""")
-    sell(idas, hal, 4)
+    quickly(idas, *sale(device, hal, 4))
     expect_all_in_last()
-    sell(ADMIN, ida, 5, reason="a loan")
-    sell(ADMIN, hal, 6, reason="a loan")
+    quickly(ADMIN, *missed_sale(device, ida, 5, "a loan"))
+    quickly(ADMIN, *missed_sale(device, hal, 6, "a loan"))
     expect_all_in_last()
     read_everything(hals, room, device)
 

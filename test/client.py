@@ -26,11 +26,14 @@ def call(token, path, body=None):
         return json.load(reply)
 
 
-def timed(token, path):
+def timed(token, path, body=None, is_printed=False):
+    """Returns the reply, and how many seconds it took."""
     began = time.monotonic()
-    reply = call(token, path)
-    print(f"{time.monotonic() - began:.2f} s: {path}")
-    return reply
+    reply = call(token, path, body)
+    took = time.monotonic() - began
+    if is_printed:
+        print(f"{took:.2f} s: {path}")
+    return reply, took
 
 
 def wait_until_up():
@@ -57,6 +60,17 @@ def add_device(serial, household, home, room):
     })["id"]
     call(home, f"/devices/{device}/placements", {"room_id": room, "starts_at": at(0)})
     return device
+
+
+def sale(device, buyer, minute):
+    """Returns the path and the body, which the seller sends."""
+    return f"/devices/{device}/transfers", {"household_id": buyer, "starts_at": at(minute)}
+
+
+def missed_sale(device, buyer, minute, reason):
+    """Returns the path and the body, which support sends."""
+    path, body = sale(device, buyer, minute)
+    return f"/support{path}", {**body, "reason": reason}
 
 
 def upload(device, celsius, minutes):

@@ -24,9 +24,9 @@ def send_longest_numbers(household, home):
         device = add_device(f"fine-{count}", household, home, None)
         numbers = [number(places) for _ in range(count)]
         batch = [{"taken_at": at(m), "celsius": each} for m, each in enumerate(numbers)]
-        token, began = token_of(device), time.monotonic()
-        assert call(token, "/readings", {"readings": batch})["added"] == count
-        print(f"{time.monotonic() - began:.2f} s: {count} readings with {places} places uploaded")
+        receipt, took = timed(token_of(device), "/readings", {"readings": batch})
+        assert receipt["added"] == count
+        print(f"{took:.2f} s: {count} readings with {places} places uploaded")
         stored = [each["celsius"] for each in call(home, f"/devices/{device}/readings")["items"]]
         assert stored == [
             float(Decimal(each).quantize(Decimal("0.01"), ROUND_HALF_EVEN)) for each in numbers
@@ -44,7 +44,7 @@ def run():
         list(pool.map(upload, [main, spare], [20, 30], [range(0, YEAR, 4), range(0, YEAR, 2)]))
     print(f"{time.monotonic() - began:.2f} s: {YEAR // 4 + YEAR // 2} readings uploaded")
 
-    report = timed(home, f"/rooms/{room}/report?from={at(0)}&until={at(YEAR)}")
+    report, _ = timed(home, f"/rooms/{room}/report?from={at(0)}&until={at(YEAR)}", is_printed=True)
     assert report["measured_minutes"] == report["unknown_minutes"] == len(report["gaps"]) == YEAR // 2
     assert report["average_celsius"] == 25
     assert report["hours_outside_comfort"] == YEAR / 4 / 60
@@ -53,9 +53,10 @@ def run():
         paths = [f"/rooms/{room}/report?from={at(0)}&until={at(YEAR)}"] * 12
         assert all(pool.map(lambda path: call(home, path) == report, paths))
 
-    history = timed(home, f"/rooms/{room}/history?from={at(0)}&until={at(MONTH)}")
+    history, _ = timed(home, f"/rooms/{room}/history?from={at(0)}&until={at(MONTH)}", is_printed=True)
     assert [each["celsius"] for each in history["stretches"]] == [20, None, 30, None] * (MONTH // 4)
-    assert len(timed(home, f"/devices/{spare}/readings")["items"]) == 1000
+    page, _ = timed(home, f"/devices/{spare}/readings", is_printed=True)
+    assert len(page["items"]) == 1000
 
     send_longest_numbers(household, home)
 

@@ -1,10 +1,9 @@
 #!/usr/bin/env python3
 """Times a household's list of devices with a year of readings, whoever's they are, and a full page."""
-import time
 from concurrent.futures import ThreadPoolExecutor
 from datetime import datetime, timedelta, timezone
 
-from client import ADMIN, START, add_household, at, call, upload, with_server
+from client import ADMIN, START, add_household, at, call, sale, timed, upload, with_server
 
 FIRST = (datetime(2026, 1, 1, tzinfo=timezone.utc) - START) // timedelta(minutes=1)
 END = FIRST + 525_600
@@ -17,11 +16,8 @@ def register(serial, household):
 
 def listed(home):
     """Returns the latest readings and the best of 20 times, since other scripts run beside this."""
-    times = []
-    for _ in range(20):
-        began = time.monotonic()
-        items = call(home, "/devices")["items"]
-        times.append(time.monotonic() - began)
+    replies, times = zip(*(timed(home, "/devices") for _ in range(20)))
+    items = replies[-1]["items"]
     print(f"{min(times):.3f} s: a list of {len(items)}")
     return [each["latest_reading"] for each in items], min(times)
 
@@ -45,8 +41,8 @@ def run():
     expect_at_once(anns, [{"taken_at": "2026-12-31T23:59:00.000Z", "celsius": 20}])
 
     # Nearly all of them turn out to be Bo's, and lie between Ann's two ownerships.
-    call(anns, f"/devices/{device}/transfers", {"household_id": bo, "starts_at": at(FIRST + 1)})
-    call(bos, f"/devices/{device}/transfers", {"household_id": ann, "starts_at": at(END)})
+    call(anns, *sale(device, bo, FIRST + 1))
+    call(bos, *sale(device, ann, END))
     expect_at_once(anns, [reading(FIRST, 20)] * 2)
     expect_at_once(bos, [reading(END - 1, 20)])
 

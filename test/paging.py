@@ -2,9 +2,10 @@
 """Pages through a reading for every 10 seconds, whatever Postgres knows of them and whoever's they
 are. There are 60 days of them, unless an argument gives another number."""
 import sys
-import time
 
-from client import add_device, add_household, at, call, sql, token_of, with_server_and_psql
+from client import (
+    add_device, add_household, at, call, sale, sql, timed, token_of, with_server_and_psql,
+)
 
 MINUTES = 1440 * int(sys.argv[1] if sys.argv[1:] else 60)
 
@@ -25,17 +26,12 @@ def send(device, moments):
     assert sum(map(batch, range(0, len(moments), 1000))) == len(moments)
 
 
-def get(home, path):
-    began = time.monotonic()
-    return call(home, path), time.monotonic() - began
-
-
 def page_through(home, device, expected):
     """Checks that the pages have just those readings. Returns each one's path, and how long it took."""
     pages, after = [], ""
     for first in range(0, len(expected), 1000):
         path = f"/devices/{device}/readings?after={after}"
-        page, took = get(home, path)
+        page, took = timed(home, path)
         assert [each["taken_at"] for each in page["items"]] == expected[first:first + 1000]
         pages.append((path, took))
         after = page.get("next")
@@ -54,12 +50,9 @@ def run():
         pages = page_through(home, device, expected)
         print(f"{sum(took for _, took in pages):.2f} s: {len(pages)} pages, {what}")
         for path, _ in pages[:2] + pages[-2:] + sorted(pages, key=lambda page: page[1])[-2:]:
-            tries = [(get(home, path)[1], get(cys, f"/devices/{small}/readings")[1]) for _ in range(10)]
+            tries = [(timed(home, path)[1], timed(cys, f"/devices/{small}/readings")[1]) for _ in range(10)]
             took, usual = map(min, zip(*tries))
             assert took < 2 * usual + 0.005, f"{what}: a page took {took:.3f} s, against {usual:.3f}"
-
-    def sell(seller, buyer, minute):
-        call(seller, f"/devices/{device}/transfers", {"household_id": buyer, "starts_at": at(minute)})
 
     sql("alter table reading set (autovacuum_enabled = false)")
     send(device, times(0, MINUTES // 2))
@@ -72,13 +65,13 @@ def run():
 
     # Most of them turn out to be Bo's. He then borrows the device for a minute at a time.
     back = MINUTES - 20_000
-    sell(anns, bo, 100)
-    sell(bos, ann, back)
+    call(anns, *sale(device, bo, 100))
+    call(bos, *sale(device, ann, back))
     expect_quick("bought back", anns, times(0, 100) + times(back, MINUTES))
     loans = range(back + 200, MINUTES, 200)
     for minute in loans:
-        sell(anns, bo, minute)
-        sell(bos, ann, minute + 1)
+        call(anns, *sale(device, bo, minute))
+        call(bos, *sale(device, ann, minute + 1))
     his = times(100, back) + [each for minute in loans for each in times(minute, minute + 1)]
     expect_quick("bought 100 times", bos, his)
     expect_quick("sold 100 times", anns, sorted(set(times(0, MINUTES)) - set(his)))

@@ -8,7 +8,7 @@ from collections import Counter
 from concurrent.futures import ThreadPoolExecutor
 from urllib.error import HTTPError
 
-from client import ADMIN, add_device, add_household, at, call, with_server
+from client import ADMIN, add_device, add_household, at, call, missed_sale, sale, with_server
 
 
 def owners_of(device):
@@ -22,14 +22,14 @@ def owners_of(device):
 
 def draw(rng, device, tokens):
     """Returns a request that's based on what's recorded now, and may be out of date when it's sent."""
-    owners, home, minute = owners_of(device), rng.choice(list(tokens)), at(rng.randrange(60))
+    owners, home, minute = owners_of(device), rng.choice(list(tokens)), rng.randrange(60)
     some, why = rng.choice(owners), {"reason": "a race"}
-    sale, placement = {"household_id": home, "starts_at": minute}, {"room_id": None, "starts_at": minute}
+    placement = {"room_id": None, "starts_at": at(minute)}
     requests = [
         (ADMIN, f"/support/ownerships/{some['id']}/cancel", why),
         (ADMIN, f"/support/ownerships/{some['id']}/reassign", {"household_id": home, **why}),
-        (ADMIN, f"/support/devices/{device}/transfers", {**sale, **why}),
-        (tokens[owners[-1]["household_id"]], f"/devices/{device}/transfers", sale),
+        (ADMIN, *missed_sale(device, home, minute, **why)),
+        (tokens[owners[-1]["household_id"]], *sale(device, home, minute)),
         (tokens[home], f"/devices/{device}/placements", placement),
         (tokens[some["household_id"]], f"/devices/{device}/placements", {**placement, "starts_at": some["starts_at"]}),
     ]
