@@ -3,17 +3,14 @@ import tasks
 import time
 import server/scenarios { Reply, kill, start }
 import server/test_db
-import ./scene { Account, add_device, add_household, listed, with_server }
+import ./scene {
+  Account, add_device, add_household, listed, rejections, seen, upload_in_turn, upload_json,
+  with_nursery, with_server,
+}
 import ./units { Degrees }
 
 with scenarios
 with Keys, keys.KeyChecks = scene.fake_keys()
-
-fn seen(home: Account, device: Account) -> Text {
-  listed(home.client.get("/devices/{device.id}/readings"), "items", ["celsius"]).join(" ")
-}
-
-fn rejections(receipt: Reply) -> List<Text> { listed(receipt, "rejected", ["index", "reason"]) }
 
 test "readings that are uploaded after a sale go to whoever owned the device when they were taken" {
   with_server(() => {
@@ -118,12 +115,12 @@ test "a bad reading is rejected, and the rest of its batch is kept" {
       == `[{"index":2,"reason":"impossible_temperature"},{"index":3,"reason":"in_future"}]`
 
     for year in ["0000", "1970"] {
-      body = `{"readings":[{"taken_at":"YEAR-01-01T00:00:00Z","celsius":20}]}`.replace("YEAR", year)
-      expect device.client.post("/readings", body).text_at("rejected.0.reason") == "clock_not_set"
+      early = `{"taken_at":"YEAR-01-01T00:00:00Z","celsius":20}`.replace("YEAR", year)
+      expect upload_json(device, [early]).text_at("rejected.0.reason") == "clock_not_set"
     }
 
-    far = `{"readings":[{"taken_at":"9999-12-31T23:59:59Z","celsius":20}]}`
-    expect device.client.post("/readings", far).text_at("rejected.0.reason") == "in_future"
+    far = `{"taken_at":"9999-12-31T23:59:59Z","celsius":20}`
+    expect upload_json(device, [far]).text_at("rejected.0.reason") == "in_future"
     expect scene.upload(device, []).int_at("added") == 0
     expect seen(ann, device) == "20.00 22.00"
   })
@@ -192,7 +189,7 @@ test "a reading that's wildly wrong doesn't take the rest of its batch with it" 
     device = add_device(ann, "T-1")
     good = `{"taken_at":"2027-03-01T01:00:00Z","celsius":20}`
     bad = json.object().put("taken_at", time).raw("celsius", celsius).finish()
-    receipt = device.client.post("/readings", "\{\"readings\":[{good},{bad}]}")
+    receipt = upload_json(device, [good, bad])
     expect receipt.status() == 200
     expect receipt.text_at("rejected.0.reason") == reason
     expect seen(ann, device) == "20.00"
@@ -229,22 +226,6 @@ test "a null and a number are read the same with spaces around them" {
     expect rejections(receipt) == ["0 no_temperature"]
     expect seen(ann, device) == "21.06 21.14"
   })
-}
-
-// Ann has had the device in her nursery since midnight.
-fn with_nursery(check: fn(Account, Int, Account)) {
-  with_server(() => {
-    ann = add_household("ann")
-    (room, device) = (scene.add_room(ann, "Nursery"), add_device(ann, "T-1"))
-    expect scene.place(ann, device, room, "00:00").status() == 201
-    check(ann, room, device)
-  })
-}
-
-// The readings are a minute apart, from midnight.
-fn upload_in_turn(device: Account, temperatures: [Str]) -> Reply {
-  times = List.filled_by(temperatures.size, minute => "{scene.clock(minute)}:00")
-  scene.upload(device, List.filled_by(times.size, i => (times[i][..], temperatures[i])))
 }
 
 test "a temperature with more than two places is stored, with the rest of its batch" {
@@ -305,14 +286,11 @@ test "a history and a report use the rounded temperature" {
 
 test "a null is rejected by itself, and stores nothing" {
   with_nursery((ann, room, device) => {
-    receipt = device.client.post(
-      "/readings",
-      """
-        \{"readings":[\{"taken_at":"2027-03-01T00:00:00Z","celsius":20},
-          \{"taken_at":"2027-03-01T00:10:00Z","celsius":null},
-          \{"taken_at":"1970-01-01T00:00:00Z","celsius":null}]}
-        """,
-    )
+    receipt = upload_json(device, [
+      `{"taken_at":"2027-03-01T00:00:00Z","celsius":20}`,
+      `{"taken_at":"2027-03-01T00:10:00Z","celsius":null}`,
+      `{"taken_at":"1970-01-01T00:00:00Z","celsius":null}`,
+    ])
     expect receipt.int_at("added") == 1
     expect rejections(receipt) == ["1 no_temperature", "2 clock_not_set"]
     expect scene.minutes(ann, room, "01:00") == 30
@@ -322,10 +300,6 @@ test "a null is rejected by itself, and stores nothing" {
     report = scene.report(ann, room, "01:00")
     expect (report.int_at("measured_minutes"), report.json_at("average_celsius")) == (40, "19.25")
   })
-}
-
-fn upload_json(device: Account, readings: [Str]) -> Reply {
-  device.client.post("/readings", "\{\"readings\":[{readings.join(",")}]}")
 }
 
 test "a reading from an unset clock is rejected by itself" {
@@ -528,7 +502,7 @@ test "whatever times and numbers a batch has, each good reading is kept and each
 
   with_server(() => {
     device = add_device(add_household("ann"), "T-1")
-    receipt = device.client.post("/readings", "\{\"readings\":[{items.join(",")}]}")
+    receipt = upload_json(device, items.map(item => item[..]))
     expect receipt.status() == 200
     expect rejections(receipt) == bad
     expect receipt.int_at("added") == good.size

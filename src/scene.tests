@@ -91,13 +91,24 @@ pub fn sell(seller: Account, device: Account, buyer: Account, time: Str) -> Repl
   seller.client.post("/devices/{device.id}/transfers", body)
 }
 
+// Each reading is a JSON object, which is sent as it's written.
+pub fn upload_json(device: Account, readings: [Str]) -> Reply {
+  device.client.post("/readings", "\{\"readings\":[{readings.join(",")}]}")
+}
+
 // Each reading is a time of day, such as "06:30:15", and a temperature.
 pub fn upload(device: Account, readings: [(Str, Str)]) -> Reply {
   items = readings.map(((time, celsius)) => {
     json.object().put("taken_at", "2027-03-01T{time}Z").raw("celsius", celsius).finish()
   })
 
-  device.client.post("/readings", json.object().raw("readings", "[{items.join(",")}]").finish())
+  upload_json(device, items.map(item => item[..]))
+}
+
+// The readings are a minute apart, from midnight.
+pub fn upload_in_turn(device: Account, temperatures: [Str]) -> Reply {
+  times = List.filled_by(temperatures.size, minute => "{clock(minute)}:00")
+  upload(device, List.filled_by(times.size, i => (times[i][..], temperatures[i])))
 }
 
 pub fn designate(home: Account, room: Int, device_id: Str?, time: Str) -> Reply {
@@ -146,6 +157,16 @@ pub fn send_missed_sale(
   staff.client.post("/support/devices/{device_id}/transfers", body)
 }
 
+// Ann has had the device in her nursery since midnight.
+pub fn with_nursery(check: fn(Account, Int, Account)) {
+  with_server(() => {
+    ann = add_household("ann")
+    (room, device) = (add_room(ann, "Nursery"), add_device(ann, "T-1"))
+    expect place(ann, device, room, "00:00").status() == 201
+    check(ann, room, device)
+  })
+}
+
 // ## Reading replies
 
 // Returns "made" for a 201, and otherwise the status and the code, as in "409 same_owner".
@@ -166,6 +187,14 @@ pub fn listed(reply: Reply, list: Str, fields: [Str]) -> List<Text> {
     values.join(" ")
   })
 }
+
+// Returns the temperatures in a household's list of the device's readings.
+pub fn seen(home: Account, device: Account) -> Text {
+  listed(home.client.get("/devices/{device.id}/readings"), "items", ["celsius"]).join(" ")
+}
+
+// Each is an index and a reason, as in "2 in_future".
+pub fn rejections(receipt: Reply) -> List<Text> { listed(receipt, "rejected", ["index", "reason"]) }
 
 // Returns a room's history with each stretch as its start and its temperature, or a ? for unknown.
 pub fn history(home: Account, room: Int, from: Str, until: Str) -> Text {
