@@ -23,6 +23,7 @@ import ./readings
 import ./report
 import ./rooms
 import ./support
+import ./uploads
 
 // Readings reach a household only through the four handlers whose claims say what they may show.
 claim never uses access.readings_seen_by except [readings.list_readings, evidence.load]
@@ -30,13 +31,14 @@ claim never uses evidence.load except [history.show_history, report.report_on]
 claim never uses access.latest_seen_by except [devices.list_devices]
 
 // A device's token outlasts a sale, so it may only upload.
-claim never uses access.uploads_of except [readings.upload]
+claim never uses access.uploads_of except [uploads.upload]
 
 fn add_routes(edit router: http.Router<Text>) {
   accounts.add_routes(edit router)
   rooms.add_routes(edit router)
   devices.add_routes(edit router)
   placements.add_routes(edit router)
+  uploads.add_routes(edit router)
   readings.add_routes(edit router)
   main_sensors.add_routes(edit router)
   history.add_routes(edit router)
