@@ -42,6 +42,19 @@ fn expect_unlogged_changes_are_refused() {
     == "main_sensor_start_is_logged"
 }
 
+const rules_file: Str = embed "database_rules.stet"
+
+test "database_rules.stet has just the rules that are in force" {
+  declared = rules_file.lines().filter_map(line => line.strip_prefix("pub const ")?.cut(' ').0)
+  with_server(() => {
+    in_force = test_db.rows("""
+      select distinct substring(tgname from '^st_rule_(.*)_[0-9]+$') from pg_trigger
+      where starts_with(tgname, 'st_rule_') order by 1
+      """)
+    expect in_force.filter_map(row => copy row[0]).join(" ") == declared.sorted().join(" ")
+  })
+}
+
 test "a date can't be changed with no entry in the log, even as an earlier repair changed it" {
   with_server(() => {
     (sam, records) = record_dates()
