@@ -223,7 +223,7 @@ const log_corrections = db.step(
 
 // A placement goes by its date, so even a sale can bring two together for one minute. That has
 // no entry in the log, so the copy of the one that goes names the one that stays.
-const keep_replaced_placements = db.step(
+pub const keep_replaced_placements = db.step(
   "keep_replaced_placements",
   """
     alter table lost_placement drop constraint lost_placement_pkey;

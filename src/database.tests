@@ -5,7 +5,6 @@ import sql
 import tasks
 import server/scenarios
 import server/test_db
-import ./main
 import ./scene { Account, repair, run_sql, with_server }
 
 with scenarios
@@ -137,7 +136,6 @@ test "repairs of one date at once, by support and the operator, are each logged 
 }
 
 test "rooms from before ids were random keep their ids, and their place in the list" {
-  steps_before = 14  // The next is "random_ids".
   inserts: List<Sql> = [
     "insert into account (id, name, role) values ('00000000-0000-4000-8000-000000000001', 'ann', 'household')",
     """
@@ -145,7 +143,7 @@ test "rooms from before ids were random keep their ids, and their place in the l
       select id, 'Old', 18, 24 from account, generate_series(1, 2)
       """,
   ]
-  test_db.run(main.main, Migrations.steps[..steps_before], inserts: inserts, () => {
+  scene.with_upgrade(random_ids, inserts, () => {
     ann = scene.signed_in("ann", "00000000-0000-4000-8000-000000000001")
     added = scene.add_room(ann, "New")
     listed = ann.client.get("/rooms")
@@ -154,7 +152,6 @@ test "rooms from before ids were random keep their ids, and their place in the l
 }
 
 test "a date that was repaired before there were corrections is still in the log, as a move" {
-  steps_before = 28  // The next is "log_corrections".
   inserts: List<Sql> = [
     "insert into account (id, name, role) values ('00000000-0000-4000-8000-000000000001', 'ann', 'household')",
     "insert into account (name, role) values ('T-1', 'device')",
@@ -168,7 +165,7 @@ test "a date that was repaired before there were corrections is still in the log
       values ('ownership', 1, '2026-01-01T00:00Z', '2026-01-01T01:00Z', 'late', 'operator', '2026-02-01Z')
       """,
   ]
-  test_db.run(main.main, Migrations.steps[..steps_before], inserts: inserts, () => {
+  scene.with_upgrade(log_corrections, inserts, () => {
     expect scene.operator().get("/support/repairs").json_at("items.0")
       == json.object()
         .put("id", 1)

@@ -1,11 +1,9 @@
 // A placement goes by its date, however and whenever the sales around it were recorded.
 import keys
 import sql
-import server/db { Schema }
 import server/scenarios { Reply }
 import server/test_db
 import ./database
-import ./main
 import ./scene {
   Account, add_room, average, listed, minutes, ownership, place, reassign, record_sale, repair,
   sell,
@@ -117,7 +115,6 @@ test "a placement joins an ownership that's reassigned to its household, and is 
 // Upgrades a database in which Ann lent T-1 to Bob from 00:10 to 00:20, so that her ownerships are
 // 1 and 3. Her rooms are 1 to 3. `check` is given Ann, Bob and the device.
 fn after_upgrade(more: [Sql], check: fn(Account, Account, Account)) {
-  steps_before = 45  // The last is the drop of "placement_is_the_same".
   inserts: List<Sql> = [
     """
       insert into account (id, name, role) values
@@ -139,7 +136,7 @@ fn after_upgrade(more: [Sql], check: fn(Account, Account, Account)) {
       order by since
       """,
   ]
-  test_db.run(main.main, database.Migrations.steps[..steps_before], inserts: inserts + more, () => {
+  scene.with_upgrade(database.keep_replaced_placements, inserts + more, () => {
     check(
       scene.signed_in("ann", "00000000-0000-4000-8000-000000000001"),
       scene.signed_in("bob", "00000000-0000-4000-8000-000000000002"),

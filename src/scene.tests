@@ -21,6 +21,13 @@ pub fn fake_keys() -> FakeKeys {
 
 pub fn with_server(scene: fn()) { test_db.run(main.main, database.Migrations.steps, scene) }
 
+// Starts the server on an older database, which has these rows and has yet to run the step `next`.
+pub fn with_upgrade(next: db.Step, inserts: [Sql], scene: fn()) {
+  steps = database.Migrations.steps
+  done = steps.find_where(step => step.statement() == next.statement()) else panic("it's a step")
+  test_db.run(main.main, steps[..done], inserts: inserts, scene)
+}
+
 fn with_token(name: Str, token: Str) -> TestClient {
   as_user(name).with_header("authorization", "Bearer {token}")
 }
