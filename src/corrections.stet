@@ -6,7 +6,6 @@ import uuid { Uuid }
 import server/db { Tx }
 import server/db_group
 import server/http { Created, Staff }
-import server/row
 import server/verbs { Verbs }
 import ./access
 import ./dates { WholeMinute }
@@ -15,7 +14,8 @@ import ./handovers
 import ./main_sensors { MainSensor }
 import ./owners { Around, Change }
 import ./placements { Placement }
-import ./support { Action, Kind, Reason, Repair }
+import ./support
+import ./support_log { Action, Entry, Reason, log_correction }
 
 pub fn add_routes(edit router: http.Router<Text>) {
   router.change("POST /support/ownerships/:id/cancel", cancel_ownership)
@@ -27,33 +27,9 @@ pub fn add_routes(edit router: http.Router<Text>) {
 
 data Cancellation is Json { reason: Reason }
 
-fn log_correction<T: Json>(
-  staff: Staff<Text>,
-  edit tx: Tx,
-  action: Action,
-  kind: Kind,
-  reason: Str,
-  before: [T],
-  after: [T],
-) -> Repair {
-  (was, now) = (json.encode(before), json.encode(after))
-  row.required(tx.execute_one<Repair>("""
-    insert into {access.repairs(staff)} (action, kind, reason, made_by, before, after, first_id)
-    values (
-      {action}, {kind}, {reason}, {staff.id}, {was}::text::json, {now}::text::json,
-      ({was}::text::json -> 0 ->> 'id')::bigint)
-    returning *
-    """))
-}
-
 // ## Placements and main sensors
 
-fn cancel_placement(
-  staff: Staff<Text>,
-  edit tx: Tx,
-  id: Int,
-  why: Cancellation,
-) -> Created<Repair> {
+fn cancel_placement(staff: Staff<Text>, edit tx: Tx, id: Int, why: Cancellation) -> Created<Entry> {
   placement = error.found(tx.find<Placement>(access.all_placements(staff), id))
   entry = log_correction(staff, edit tx, :cancel, :placement, why.reason, [placement], [])
   handovers.lose_placements(staff, edit tx, "id = {id}", entry.id)
@@ -65,7 +41,7 @@ fn cancel_main_sensor(
   edit tx: Tx,
   id: Int,
   why: Cancellation,
-) -> Created<Repair> {
+) -> Created<Entry> {
   rows = access.all_main_sensors(staff)
   choice = error.found(tx.find<MainSensor>(rows, id))
   tx.must_change("delete from {rows} where id = {id}")
@@ -90,18 +66,13 @@ fn change_owners(
   action: Action,
   reason: Str,
   change: Change,
-) -> Repair {
+) -> Entry {
   entry = log_correction(staff, edit tx, action, :ownership, reason, change.before, change.after)
   handovers.correct(staff, edit tx, change, entry.id)
   entry
 }
 
-fn cancel_ownership(
-  staff: Staff<Text>,
-  edit tx: Tx,
-  id: Int,
-  why: Cancellation,
-) -> Created<Repair> {
+fn cancel_ownership(staff: Staff<Text>, edit tx: Tx, id: Int, why: Cancellation) -> Created<Entry> {
   held = error.found(tx.find<Ownership>(access.all_ownerships(staff), id))
   near = around(staff, edit tx, held)
   seller = near.earlier
@@ -120,7 +91,7 @@ fn reassign_ownership(
   edit tx: Tx,
   id: Int,
   new: Reassignment,
-) -> Created<Repair> {
+) -> Created<Entry> {
   held = error.found(tx.find<Ownership>(access.all_ownerships(staff), id))
   devices.check_is_household(edit tx, new.household_id)
   if new.household_id == held.household_id { fail same_owner() }
@@ -135,7 +106,7 @@ fn record_sale(
   edit tx: Tx,
   device_id: Uuid,
   new: MissedSale,
-) -> Created<Repair> {
+) -> Created<Entry> {
   _ = error.found(
     tx.one<Uuid>("select id from {access.known_devices(staff)} where id = {device_id}")
   )

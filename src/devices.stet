@@ -54,13 +54,10 @@ pub fn ownerships_of(home: Household, edit tx: Tx, device_id: Uuid) -> List<Owne
   found
 }
 
-pub fn not_owned_then() -> error.Error {
-  error.conflict("The household didn't own the device then.", code: "not_owned_then")
-}
-
-pub fn ownership_at(home: Household, edit tx: Tx, device_id: Uuid, at: Moment) -> Ownership {
-  ownerships_of(home, edit tx, device_id).first_where(each => each.covers(at))
-    else fail not_owned_then()
+// Picks from one household's ownerships of a device.
+pub fn ownership_at(ownerships: [Ownership], at: Moment) -> Ownership {
+  ownerships.first_where(each => each.covers(at))
+    else fail error.conflict("The household didn't own the device then.", code: "not_owned_then")
 }
 
 pub fn check_is_household(edit tx: Tx, id: Uuid) {

@@ -23,6 +23,7 @@ import ./readings
 import ./report
 import ./rooms
 import ./support
+import ./support_log
 import ./uploads
 
 // Readings reach a household only through the four handlers whose claims say what they may show.
@@ -45,6 +46,7 @@ fn add_routes(edit router: http.Router<Text>) {
   report.add_routes(edit router)
   support.add_routes(edit router)
   corrections.add_routes(edit router)
+  support_log.add_routes(edit router)
   router.health("/healthz", can_reach_database)
 }
 

@@ -30,7 +30,9 @@ fn designate(home: Household, edit tx: Tx, room_id: Int, new: Choice) -> Created
   device_id = error.check_field("device_id", new.device_id, "is needed, though it may be null")
   dates.check_has_happened(new.starts_at, Clock.now())
   _ = rooms.find(home, edit tx, room_id)
-  if device_id is some(id) { _ = devices.ownership_at(home, edit tx, id, new.starts_at) }
+  if device_id is some(id) {
+    _ = devices.ownership_at(devices.ownerships_of(home, edit tx, id), new.starts_at)
+  }
 
   rows = access.own_main_sensors(home)
   used = row.required(

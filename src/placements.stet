@@ -29,7 +29,8 @@ data NewPlacement is Json { room_id: Int??, starts_at: WholeMinute }
 fn place(home: Household, edit tx: Tx, device_id: Uuid, new: NewPlacement) -> Created<Placement> {
   room_id = error.check_field("room_id", new.room_id, "is needed, though it may be null")
   dates.check_has_happened(new.starts_at, Clock.now())
-  ownership = devices.ownership_at(home, edit tx, device_id, new.starts_at)
+  ownerships = devices.ownerships_of(home, edit tx, device_id)
+  ownership = devices.ownership_at(ownerships, new.starts_at)
   if room_id is some(id) { _ = rooms.find(home, edit tx, id) }
 
   placements = access.own_placements(home)

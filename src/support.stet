@@ -6,15 +6,15 @@ import uuid { Uuid }
 import server/db { Page, Tx }
 import server/http { Staff }
 import server/row
-import server/row_ids { Id }
 import server/verbs { Verbs }
-import ./access { Repairs }
+import ./access
 import ./dates { WholeMinute }
 import ./devices { Ownership }
 import ./handovers
 import ./limits { Paging }
 import ./main_sensors { MainSensor }
 import ./placements { Placement }
+import ./support_log { Reason, log_repair }
 
 pub fn add_routes(edit router: http.Router<Text>) {
   router.read("GET /support/devices", find_device)
@@ -24,53 +24,9 @@ pub fn add_routes(edit router: http.Router<Text>) {
   router.change("PATCH /support/placements/:id", repair_placement)
   router.read("GET /support/rooms/:room_id/main-sensors", list_main_sensors)
   router.change("PATCH /support/main-sensors/:id", repair_main_sensor)
-  router.read("GET /support/repairs", list_repairs)
 }
 
-pub type Reason = Text where not it.is_blank() and it.char_count() <= 1_000
 data NewDate is Json { starts_at: WholeMinute, reason: Reason }
-
-pub type Kind = ownership | placement | main_sensor
-pub Kind is Row
-
-pub type Action = move | cancel | reassign | record
-pub Action is Row
-
-// Records as support's lists showed them at the time.
-type Records = json.AsText<List<json.RawJson>>
-
-// An entry in the log. A move has a record's id and two dates, and a correction has two lists.
-pub data Repair is Json, Row {
-  id: Id<Repairs>,
-  action: Action,
-  kind: Kind,
-  record_id: Int?,
-  old_starts_at: Moment?,
-  new_starts_at: Moment?,
-  reason: Text,
-  made_by: Text,
-  made_at: Moment,
-  before: Records?,
-  after: Records?,
-}
-
-fn list_repairs(staff: Staff<Text>, paging: Paging) -> Page<Repair> {
-  db.page<Repair>(access.repairs(staff), "id desc", paging.page())
-}
-
-fn log_repair(
-  staff: Staff<Text>,
-  edit tx: Tx,
-  kind: Kind,
-  id: Int,
-  was: Moment,
-  new: NewDate,
-) -> Id<Repairs> {
-  row.required(tx.execute_one<Id<Repairs>>("""
-    insert into {access.repairs(staff)} (kind, record_id, old_starts_at, new_starts_at, reason, made_by)
-    values ({kind}, {id}, {was}, {new.starts_at}, {new.reason}, {staff.id}) returning id
-    """))
-}
 
 // ## Devices
 
@@ -101,7 +57,7 @@ fn repair_ownership(staff: Staff<Text>, edit tx: Tx, id: Int, new: NewDate) -> O
     fail error.conflict("That would change the order of the device's owners.", code: "out_of_order")
   }
 
-  entry = log_repair(staff, edit tx, :ownership, id, bought.starts_at, new)
+  entry = log_repair(staff, edit tx, :ownership, new.reason, id, bought.starts_at, new.starts_at)
   handovers.move_start(staff, edit tx, sold, bought, new.starts_at, entry)
   Ownership { ..bought, starts_at: new.starts_at }
 }
@@ -113,18 +69,18 @@ pub fn minute_taken() -> error.Error {
   error.conflict("Another one starts in that minute.", code: "minute_taken")
 }
 
-fn ownership_at(
+// Unlike `devices.ownerships_of`, this gives no 404 if there are none. Nothing is hidden from
+// staff, and a choice of main sensor outlasts its household's loss of the device.
+fn ownerships_for_repair(
   staff: Staff<Text>,
   edit tx: Tx,
   household_id: Uuid,
   device_id: Uuid,
-  at: Moment,
-) -> Ownership {
-  ownerships = tx.all<Ownership>("""
+) -> List<Ownership> {
+  tx.all<Ownership>("""
     select * from {access.all_ownerships(staff)}
     where device_id = {device_id} and household_id = {household_id}
     """)
-  ownerships.first_where(each => each.covers(at)) else fail devices.not_owned_then()
 }
 
 fn list_placements(staff: Staff<Text>, device_id: Uuid, paging: Paging) -> Page<Placement> {
@@ -140,7 +96,8 @@ fn repair_placement(staff: Staff<Text>, edit tx: Tx, id: Int, new: NewDate) -> P
   placement = error.found(tx.find<Placement>(rows, id))
   dates.check_has_happened(new.starts_at, Clock.now())
   was = row.required(tx.find<Ownership>(access.all_ownerships(staff), placement.ownership_id))
-  ownership = ownership_at(staff, edit tx, was.household_id, was.device_id, new.starts_at)
+  theirs = ownerships_for_repair(staff, edit tx, was.household_id, was.device_id)
+  ownership = devices.ownership_at(theirs, new.starts_at)
   rival = tx.one<Int>("""
     select id from {rows} where household_id = {ownership.household_id}
       and ownership_id = {ownership.id} and starts_at = {new.starts_at} and id <> {id}
@@ -150,7 +107,7 @@ fn repair_placement(staff: Staff<Text>, edit tx: Tx, id: Int, new: NewDate) -> P
   tx.must_change(
     "update {rows} set ownership_id = {ownership.id}, starts_at = {new.starts_at} where id = {id}"
   )
-  _ = log_repair(staff, edit tx, :placement, id, placement.starts_at, new)
+  _ = log_repair(staff, edit tx, :placement, new.reason, id, placement.starts_at, new.starts_at)
   Placement { ..placement, ownership_id: ownership.id, starts_at: new.starts_at }
 }
 
@@ -166,7 +123,8 @@ fn repair_main_sensor(staff: Staff<Text>, edit tx: Tx, id: Int, new: NewDate) ->
   HouseholdsChoice { household_id, choice } = error.found(tx.find<HouseholdsChoice>(rows, id))
   dates.check_has_happened(new.starts_at, Clock.now())
   if choice.device_id is some(device_id) {
-    _ = ownership_at(staff, edit tx, household_id, device_id, new.starts_at)
+    theirs = ownerships_for_repair(staff, edit tx, household_id, device_id)
+    _ = devices.ownership_at(theirs, new.starts_at)
   }
 
   rival = tx.one<Int>("""
@@ -175,6 +133,6 @@ fn repair_main_sensor(staff: Staff<Text>, edit tx: Tx, id: Int, new: NewDate) ->
   if rival is not none { fail minute_taken() }
 
   tx.must_change("update {rows} set starts_at = {new.starts_at} where id = {id}")
-  _ = log_repair(staff, edit tx, :main_sensor, id, choice.starts_at, new)
+  _ = log_repair(staff, edit tx, :main_sensor, new.reason, id, choice.starts_at, new.starts_at)
   MainSensor { ..choice, starts_at: new.starts_at }
 }

@@ -112,6 +112,17 @@ test "repairing a main sensor's date changes which device is preferred" {
   })
 }
 
+test "a choice of a device that was never the household's is a 409 for staff, and a 404 for them" {
+  with_server(() => {
+    (ann, bo, sam) = (add_household("ann"), add_household("bo"), add_support("sam"))
+    (room, device) = (add_room(ann, "Hall"), add_device(ann, "T-1"))
+    choice = scene.designate(ann, room, device.id, "00:00").int_at("id")
+    expect scene.reassign(sam, ownership(sam, device, 0), bo).status() == 201
+    expect scene.outcome(repair(sam, "main-sensors/{choice}", "01:00")) == "409 not_owned_then"
+    expect scene.designate(ann, room, device.id, "01:00").status() == 404
+  })
+}
+
 test "staff find a device by exactly its serial" {
   with_server(() => {
     (ann, sam) = (add_household("ann"), add_support("sam"))
