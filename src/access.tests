@@ -11,7 +11,7 @@ fn set_up_household(name: Str) -> Customer {
   (room, device) =
     (scene.add_room(home, "{name}'s hall"), scene.add_device(home, "{name}'s device"))
   _ = scene.place(home, device, room, "00:00")
-  _ = scene.designate(home, room, device.id, "00:00")
+  _ = scene.choose_main(home, room, device.id, "00:00")
   _ = scene.upload(device, [("01:00:00", "{Int(name.bytes[0])}.25"[..])])
   spare = scene.add_device(home, "{name}'s spare")
   _ = scene.sell(home, spare, scene.add_household("{name}'s buyer"), "04:00")

@@ -38,7 +38,7 @@ fn replies_after(early: [Batch], late: [Batch]) -> List<Text> {
     for batch in early { send(devices, batch) }
 
     for device in devices { expect place(ann, device, hall, "00:00").status() == 201 }
-    expect scene.designate(ann, hall, devices[1].id, "00:04").status() == 201
+    expect scene.choose_main(ann, hall, devices[1].id, "00:04").status() == 201
     expect place(ann, devices[0], shed, "00:06").status() == 201
     expect scene.sell(ann, devices[1], bo, "00:08").status() == 201
     expect place(bo, devices[1], den, "00:08").status() == 201

@@ -2,7 +2,7 @@ import keys
 import tasks
 import server/scenarios { Reply }
 import ./scene {
-  Account, add_device, add_household, add_room, add_support, at, average, cancel, designate,
+  Account, add_device, add_household, add_room, add_support, at, average, cancel, choose_main,
   history, listed, minutes, outcome, ownership, place, reassign, repair, sell, with_server,
 }
 
@@ -70,8 +70,8 @@ test "when a choice of main sensor is cancelled, the one before it runs on" {
     Start { ann, sam, device, nursery } = start()
     other = add_device(ann, "T-2")
     _ = (place(ann, other, nursery, "00:00"), scene.upload(other, [("00:00:00", "22")]))
-    _ = designate(ann, nursery, device.id, "00:00")
-    stray = designate(ann, nursery, other.id, "00:10")
+    _ = choose_main(ann, nursery, device.id, "00:00")
+    stray = choose_main(ann, nursery, other.id, "00:10")
     expect history(ann, nursery, "00:10", "00:30") == "00:10=22"
 
     record = "main-sensors/{stray.int_at("id")}"
@@ -85,7 +85,7 @@ test "when a choice of main sensor is cancelled, the one before it runs on" {
 
     expect ann.client.get("/rooms/{nursery}/main-sensors").int_at("items.size") == 1
     expect (cancel(sam, record).status(), repair(sam, record, "00:40").status()) == (404, 404)
-    expect designate(ann, nursery, other.id, "00:10").int_at("id") != stray.int_at("id")
+    expect choose_main(ann, nursery, other.id, "00:10").int_at("id") != stray.int_at("id")
   })
 }
 
@@ -103,13 +103,13 @@ test "cancelled placements and main sensors leave room in their quotas" {
       from room, generate_series(1, 9999) n
       """)
     placement = place(ann, device, none, "01:00").int_at("id")
-    choice = designate(ann, nursery, none, "01:00").int_at("id")
+    choice = choose_main(ann, nursery, none, "01:00").int_at("id")
     expect place(ann, device, none, "02:00").text_at("code") == "quota_reached"
-    expect designate(ann, nursery, none, "02:00").text_at("code") == "quota_reached"
+    expect choose_main(ann, nursery, none, "02:00").text_at("code") == "quota_reached"
 
     _ = (cancel(sam, "placements/{placement}"), cancel(sam, "main-sensors/{choice}"))
     expect place(ann, device, none, "02:00").status() == 201
-    expect designate(ann, nursery, none, "02:00").status() == 201
+    expect choose_main(ann, nursery, none, "02:00").status() == 201
   })
 }
 
@@ -137,7 +137,7 @@ test "cancelling a sale gives its time back to the seller" {
     bob = add_household("bob")
     study = add_room(bob, "Study")
     _ = (sell(ann, device, bob, "00:30"), place(bob, device, study, "00:30"))
-    _ = designate(bob, study, device.id, "00:30")
+    _ = choose_main(bob, study, device.id, "00:30")
     expect (count(bob, device, "readings"), minutes(ann, nursery, until)) == (9, 25)
 
     (sale, before) = (ownership(sam, device, 1), ownerships(sam, device))
@@ -317,7 +317,10 @@ test "only staff correct a record, with a reason, and a repeat under one key is 
     to_cat = json.object().put("household_id", cat.id)
     corrections = [
       ("placements/{place(ann, device, none, "00:10").int_at("id")}/cancel", json.object()),
-      ("main-sensors/{designate(ann, nursery, none, "00:10").int_at("id")}/cancel", json.object()),
+      (
+        "main-sensors/{choose_main(ann, nursery, none, "00:10").int_at("id")}/cancel",
+        json.object(),
+      ),
       ("{sale}/reassign", to_cat),
       ("{sale}/cancel", json.object()),
       ("devices/{device.id}/transfers", to_cat.put("starts_at", at("00:30"))),

@@ -17,7 +17,7 @@ fn record_dates() -> (Account, List<Text>) {
   (device, room) = (scene.add_device(ann, "T-1"), scene.add_room(ann, "Hall"))
   _ = (scene.add_room(ann, "Shed"), scene.sell(ann, device, bo, "05:00"))
   placement = scene.place(ann, device, room, "01:00").int_at("id")
-  choice = scene.designate(ann, room, device.id, "01:00").int_at("id")
+  choice = scene.choose_main(ann, room, device.id, "01:00").int_at("id")
   (scene.add_support("sam"), ["placements/{placement}", "main-sensors/{choice}", "ownerships/2"])
 }
 

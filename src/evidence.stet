@@ -4,13 +4,14 @@ import uuid { Uuid }
 import server/db { Tx }
 import ./access { Household }
 import ./dates { minute_of, start_of }
-import ./main_sensors
-import ./placements
-import ./sensor { Placement, Reading, Sensor }
-import ./series { Designation, Evidence }
+import ./main_sensors { MainSensor }
+import ./placements { Placement }
+import ./sensor { MinutePlacement, MinuteReading, Sensor }
+import ./series { Evidence, MinuteMainSensor }
 import ./units { Celsius, Lifetime, Span }
 
-data Visitor is Row {
+// An ownership whose device was placed in the room.
+data PlacedOwnership is Row {
   id: Int,
   device_id: Uuid,
   starts_at: Moment,
@@ -20,25 +21,30 @@ data Visitor is Row {
 
 pub fn load(home: Household, edit tx: Tx, room_id: Int, span: Span, now: Moment) -> Evidence {
   var sensors = List<Sensor>()
-  for visitor in visitors(home, edit tx, room_id, span) {
+  for held in ownerships_in_room(home, edit tx, room_id, span) {
     // A device that's still owned says nothing of the minutes that haven't begun.
-    until = if visitor.ends_at is some(end) { minute_of(end) } else { minute_of(now) + 1 }
+    until = if held.ends_at is some(end) { minute_of(end) } else { minute_of(now) + 1 }
     sensors.push(Sensor {
-      device: visitor.device_id,
-      owned: Span { from: minute_of(visitor.starts_at), until },
-      stale_after: visitor.stale_after_minutes,
-      placements: placements_of(home, edit tx, visitor, span),
-      readings: readings_of(home, edit tx, visitor, span),
+      device: held.device_id,
+      owned: Span { from: minute_of(held.starts_at), until },
+      stale_after: held.stale_after_minutes,
+      placements: placements_of(home, edit tx, held, span),
+      readings: readings_of(home, edit tx, held, span),
     })
   }
 
-  Evidence { room: room_id, sensors, designations: designations_of(home, edit tx, room_id, span) }
+  Evidence { room: room_id, sensors, main_sensors: main_sensors_of(home, edit tx, room_id, span) }
 }
 
-// The ownerships whose device was placed in the room for some of the span, oldest first.
-fn visitors(home: Household, edit tx: Tx, room_id: Int, span: Span) -> List<Visitor> {
+// Those whose device was in the room for some of the span, oldest first.
+fn ownerships_in_room(
+  home: Household,
+  edit tx: Tx,
+  room_id: Int,
+  span: Span,
+) -> List<PlacedOwnership> {
   (from, until, placed) = (start_of(span.from), start_of(span.until), access.own_placements(home))
-  tx.all<Visitor>("""
+  tx.all<PlacedOwnership>("""
     select ownership.id, device_id, starts_at, ends_at, stale_after_minutes
     from {access.own_ownerships(home)}
     join {access.devices_ever_owned(home)} on device.id = ownership.device_id
@@ -56,36 +62,51 @@ fn visitors(home: Household, edit tx: Tx, room_id: Int, span: Span) -> List<Visi
 }
 
 // The one that's in force as the span starts, and those that start in it.
-fn placements_of(home: Household, edit tx: Tx, visitor: Visitor, span: Span) -> List<Placement> {
+fn placements_of(
+  home: Household,
+  edit tx: Tx,
+  held: PlacedOwnership,
+  span: Span,
+) -> List<MinutePlacement> {
   (from, until) = (start_of(span.from), start_of(span.until))
-  placed = access.own_placements(home).where("ownership_id = {visitor.id}")
-  rows = tx.all<placements.Placement>("""
+  placed = access.own_placements(home).where("ownership_id = {held.id}")
+  rows = tx.all<Placement>("""
     select * from {placed} where starts_at < {until} and starts_at >= coalesce(
       (select max(put.starts_at) from {placed} put where put.starts_at <= {from}), {from})
     order by starts_at
     """)
-  rows.map(each => Placement { from: minute_of(each.starts_at), room: each.room_id })
+  rows.map(each => MinutePlacement { from: minute_of(each.starts_at), room: each.room_id })
 }
 
 // The one that's in force as the span starts, and those that start in it.
-fn designations_of(home: Household, edit tx: Tx, room_id: Int, span: Span) -> List<Designation> {
+fn main_sensors_of(
+  home: Household,
+  edit tx: Tx,
+  room_id: Int,
+  span: Span,
+) -> List<MinuteMainSensor> {
   (from, until) = (start_of(span.from), start_of(span.until))
   chosen = access.own_main_sensors(home).where("room_id = {room_id}")
-  rows = tx.all<main_sensors.MainSensor>("""
+  rows = tx.all<MainSensor>("""
     select * from {chosen} where starts_at < {until} and starts_at >= coalesce(
       (select max(choice.starts_at) from {chosen} choice where choice.starts_at <= {from}), {from})
     order by starts_at
     """)
-  rows.map(each => Designation { from: minute_of(each.starts_at), device: each.device_id })
+  rows.map(each => MinuteMainSensor { from: minute_of(each.starts_at), device: each.device_id })
 }
 
 data LastInMinute is Row { taken_at: Moment, celsius: Celsius }
 
 // The last reading of each minute, from far enough back to cover the start of the span. Those from
-// the household's other times of owning the device are left to their own visitors.
-fn readings_of(home: Household, edit tx: Tx, visitor: Visitor, span: Span) -> List<Reading> {
-  from = max(start_of(span.from - visitor.stale_after_minutes), visitor.starts_at)
-  until = if visitor.ends_at is some(end) {
+// the household's other times of owning the device are left to their own ownerships.
+fn readings_of(
+  home: Household,
+  edit tx: Tx,
+  held: PlacedOwnership,
+  span: Span,
+) -> List<MinuteReading> {
+  from = max(start_of(span.from - held.stale_after_minutes), held.starts_at)
+  until = if held.ends_at is some(end) {
     min(start_of(span.until), end)
   } else {
     start_of(span.until)
@@ -93,9 +114,9 @@ fn readings_of(home: Household, edit tx: Tx, visitor: Visitor, span: Span) -> Li
 
   rows = tx.all<LastInMinute>("""
     select distinct on (date_bin('1 minute', taken_at, 'epoch')) taken_at, celsius
-    from {access.readings_seen_by(home, visitor.device_id)}
+    from {access.readings_seen_by(home, held.device_id)}
     where taken_at >= {from} and taken_at < {until}
     order by date_bin('1 minute', taken_at, 'epoch'), taken_at desc
     """)
-  rows.map(each => Reading { taken: minute_of(each.taken_at), celsius: each.celsius })
+  rows.map(each => MinuteReading { taken: minute_of(each.taken_at), celsius: each.celsius })
 }

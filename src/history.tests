@@ -36,8 +36,8 @@ test "a spare fills in while the main sensor is stale, and takes over when it's 
     (room, worn, spare) =
       (add_room(ann, "Hall"), add_device(ann, "T-1"), add_device(ann, "T-2", 600))
     for device in [worn, spare] { _ = place(ann, device, room, "00:00") }
-    _ = scene.designate(ann, room, worn.id, "00:00")
-    _ = scene.designate(ann, room, spare.id, "02:10")
+    _ = scene.choose_main(ann, room, worn.id, "00:00")
+    _ = scene.choose_main(ann, room, spare.id, "02:10")
     _ = upload(worn, [("01:00:00", "20"), ("02:00:00", "21"), ("02:20:00", "22")])
     _ = upload(spare, [("01:10:00", "15")])
     expect history(ann, room, "01:00", "03:00") == "01:00=20 01:30=15 02:00=21 02:10=15"
@@ -58,7 +58,7 @@ test "a main sensor that's sold and bought back is the main one again once it's 
     (nursery, chosen, spare) =
       (add_room(ann, "Nursery"), add_device(ann, "T-1"), add_device(ann, "T-2", 60))
     for device in [chosen, spare] { _ = place(ann, device, nursery, "00:00") }
-    _ = scene.designate(ann, nursery, chosen.id, "00:00")
+    _ = scene.choose_main(ann, nursery, chosen.id, "00:00")
     _ = upload(spare, [("00:00:00", "15")])
     _ = upload(chosen, [("00:05:00", "20"), ("00:25:00", "21"), ("00:35:00", "22")])
     _ = (scene.sell(ann, chosen, bob, "00:10"), scene.sell(bob, chosen, ann, "00:20"))

@@ -1,6 +1,23 @@
-// A home sensor service on Postgres. database.stet has the tables, and access.stet says who may
-// reach which rows. The rules are in sensor.stet, series.stet and summary.stet, which use no
-// database, and evidence.stet loads their input. Each module in `add_routes` has some routes.
+// A home sensor service on Postgres. Each module in `add_routes` has some routes. Of the others:
+//
+// These have the rules that are proved, and use no database.
+//   sensor.stet          which of a device's readings counts for a room at a minute
+//   series.stet          which device's reading the room shows
+//   summary.stet         a report's figures
+//   owners.stet          what a correction does to a device's ownerships
+//   numeral.stet         a number as a device wrote it, its range and its rounding
+// Routes prove their own part too, in history.stet, report.stet, uploads.stet, readings.stet and
+// devices.stet.
+//
+// These deal with the database.
+//   database.stet        the tables, and the steps that made them
+//   database_rules.stet  what the database checks today, and dropped_rules.stet what it used to
+//   access.stet          who may reach which rows
+//   evidence.stet        loads what a room's temperature is worked out from
+//   handovers.stet       writes a change of owners, and settles the placements
+//
+// batches.stet reads a device's JSON, and dates.stet, units.stet and limits.stet are shared. Tests
+// have their helpers in scene.tests, and the scripts in test/client.py.
 
 import cores
 import keys

@@ -15,7 +15,7 @@ import ./limits { Paging }
 import ./rooms
 
 pub fn add_routes(edit router: http.Router<Text>) {
-  router.change("POST /rooms/:room_id/main-sensors", designate)
+  router.change("POST /rooms/:room_id/main-sensors", choose)
   router.query("GET /rooms/:room_id/main-sensors", list_main_sensors)
 }
 
@@ -23,10 +23,10 @@ pub data MainSensor is Row { id: Int, room_id: Int, device_id: Uuid?, starts_at:
 pub MainSensor is Json { writes_null = true }
 
 // A null device leaves the room with no main sensor.
-data Choice is Json { device_id: Uuid??, starts_at: WholeMinute }
+data NewMainSensor is Json { device_id: Uuid??, starts_at: WholeMinute }
 
 // A second choice for the same minute replaces the first.
-fn designate(home: Household, edit tx: Tx, room_id: Int, new: Choice) -> Created<MainSensor> {
+fn choose(home: Household, edit tx: Tx, room_id: Int, new: NewMainSensor) -> Created<MainSensor> {
   device_id = error.check_field("device_id", new.device_id, "is needed, though it may be null")
   dates.check_has_happened(new.starts_at, Clock.now())
   _ = rooms.find(home, edit tx, room_id)

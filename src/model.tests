@@ -26,7 +26,7 @@ type Action =
   | fail_to_measure(device: Which, minute: When, is_late_in_minute: Bool)
   | place(device: Which, room: Which?, minute: When)
   | sell(device: Which, minute: When)
-  | designate(home: Which, room: Which, device: Which?, minute: When)
+  | choose_main(home: Which, room: Which, device: Which?, minute: When)
   | repair_sale(pick: When, minute: When)
   | repair_move(pick: When, minute: When)
   | repair_choice(pick: When, minute: When)
@@ -164,9 +164,9 @@ fn Model.act(edit self, world: World, action: Action) {
       expect reply.status() == if minute > last.minute { 201 } else { 409 }
       if reply.status() == 201 { @add_sale(device, buyer, minute) }
     }
-    :designate(home, room, device, minute) => {
+    :choose_main(home, room, device, minute) => {
       id = device.map(which => copy world.devices[which].id)
-      reply = scene.designate(world.homes[home], world.rooms[home][room], id, clock(minute))
+      reply = scene.choose_main(world.homes[home], world.rooms[home][room], id, clock(minute))
       if device is some(which) and @owner_at(which, minute) != some(home) {
         has_owned = @sales.any(sale => (sale.device, sale.buyer) == (which, home))
         expect reply.status() == if has_owned { 409 } else { 404 }
@@ -511,8 +511,8 @@ fn Model.compare_devices(self, world: World, now: Int) {
 const opening: List<Action> = [
   :place(0, 0, 0),
   :place(1, 0, 0),
-  :designate(0, 0, 0, 3),
-  :designate(0, 0, none, 8),
+  :choose_main(0, 0, 0, 3),
+  :choose_main(0, 0, none, 8),
   :measure(0, 1, false),
   :measure(1, 2, true),
   :measure(0, 5, true),
@@ -567,7 +567,7 @@ const trades: List<Action> = [
   :place(0, 1, 10),
   :sell(0, 2),
   :place(0, 0, 2),
-  :designate(1, 0, 0, 3),
+  :choose_main(1, 0, 0, 3),
   :sell(0, 6),
   :place(0, 0, 7),
   :sell(0, 8),
@@ -618,7 +618,7 @@ test "a report is right wherever its loads join, among a move, a sale and a new 
   set_time_limit(5m)
   with_server(() => {
     (world, model) = play([
-      :designate(0, 0, 1, 4),
+      :choose_main(0, 0, 1, 4),
       :place(1, 1, 6),
       :place(1, 0, 9),
       :sell(0, 7),

@@ -3,7 +3,7 @@
 import keys
 import server/scenarios
 import server/two_worlds
-import ./scene { Account, at, clock, designate, place, sell, upload, with_server }
+import ./scene { Account, at, clock, choose_main, place, sell, upload, with_server }
 
 with scenarios
 with Keys, keys.KeyChecks = scene.fake_keys()
@@ -20,13 +20,13 @@ test "no route tells a buyer of the seller's readings, rooms, placements or main
     _ = worlds.secretly(owner: ann.client, outsiders: [bo.client], () => {
       hall = scene.add_room(ann, "Hall")
       expect place(ann, device, hall, "00:00").status() == 201
-      expect designate(ann, hall, device.id, "00:00").status() == 201
+      expect choose_main(ann, hall, device.id, "00:00").status() == 201
       upload(device, [("01:59:59", "7")])
     })
 
     room = scene.add_room(bo, "Hall")
     expect place(bo, device, room, "02:00").status() == 201
-    expect designate(bo, room, device.id, "02:00").status() == 201
+    expect choose_main(bo, room, device.id, "02:00").status() == 201
     period = "from={at("01:00")}&until={at("03:00")}"
     worlds.also_get(["/rooms/{room}/history?{period}", "/rooms/{room}/report?{period}"])
   })
@@ -48,7 +48,7 @@ fn act(home: Account, room: Int, device: Account, minute: Int, deed: Deed) {
     :measure_late => upload(device, [("{time}:59.999999"[..], "{minute}.5"[..])])
     :move_to_new_room => place(home, device, scene.add_room(home, "Shed"), time)
     :move_back => place(home, device, room, time)
-    :choose_no_main => designate(home, room, none, time)
+    :choose_no_main => choose_main(home, room, none, time)
   }
 
   expect reply.status() < 300
@@ -94,7 +94,7 @@ fn replies_to(reader: Int, own: [(When, Deed)], others: [(When, Deed)]) -> List<
       }
 
       expect place(homes[owner], device, rooms[owner], clock(minute)).status() == 201
-      expect designate(homes[owner], rooms[owner], device.id, clock(minute)).status() == 201
+      expect choose_main(homes[owner], rooms[owner], device.id, clock(minute)).status() == 201
     }
 
     for (minute, deed) in own + others {

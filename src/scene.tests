@@ -118,7 +118,7 @@ pub fn upload_in_turn(device: Account, temperatures: [Str]) -> Reply {
   upload(device, List.filled_by(times.size, i => (times[i][..], temperatures[i])))
 }
 
-pub fn designate(home: Account, room: Int, device_id: Str?, time: Str) -> Reply {
+pub fn choose_main(home: Account, room: Int, device_id: Str?, time: Str) -> Reply {
   device = if device_id is some(id) { json.quote(id) } else { "null" }
   body = json.object().raw("device_id", device).put("starts_at", at(time)).finish()
   home.client.post("/rooms/{room}/main-sensors", body)

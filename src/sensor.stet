@@ -2,18 +2,19 @@
 import uuid { Uuid }
 import ./units { Celsius, Lifetime, Minute, Span }
 
-pub data Reading { taken: Minute, celsius: Celsius }
+// A device's last reading in a minute.
+pub data MinuteReading { taken: Minute, celsius: Celsius }
 
 // The device is in this room, or in none, until its next placement.
-pub data Placement { from: Minute, room: Int? }
+pub data MinutePlacement { from: Minute, room: Int? }
 
 // A device while one household owned it.
 pub data Sensor {
   device: Uuid,
   owned: Span,
   stale_after: Lifetime,
-  placements: List<Placement>,
-  readings: List<Reading>,
+  placements: List<MinutePlacement>,
+  readings: List<MinuteReading>,
 }
   where every i in 1..placements.size { placements[i - 1].from < placements[i].from }
     and every i in 1..readings.size { readings[i - 1].taken < readings[i].taken }
@@ -27,14 +28,14 @@ spec fn Sensor.stayed_in(self, room: Int, first: Int, last: Int) -> Bool {
   }
 }
 
-pub spec fn Sensor.counts(self, reading: Reading, room: Int, minute: Int) -> Bool {
+pub spec fn Sensor.counts(self, reading: MinuteReading, room: Int, minute: Int) -> Bool {
   @owned.from <= reading.taken <= minute < @owned.until
     and minute - reading.taken < @stale_after
     and @stayed_in(room, reading.taken, minute)
 }
 
 // Returns the newest reading that counts.
-pub fn Sensor.reading_at(self, room: Int, minute: Minute) -> Reading? {
+pub fn Sensor.reading_at(self, room: Int, minute: Minute) -> MinuteReading? {
   claim if result is some(found) { @readings.has(found) and @counts(found, room, minute) }
   claim every other in @readings {
     if @counts(other, room, minute) { result is some(found) and other.taken <= found.taken }
@@ -56,7 +57,7 @@ pub spec fn Sensor.agrees_with(self, other: Sensor, minute: Int) -> Bool {
     and @owned == other.owned
     and @stale_after == other.stale_after
     and @placements == other.placements
-    and every reading: Reading {
+    and every reading: MinuteReading {
       if @owned.from <= reading.taken < @owned.until
           and minute - @stale_after < reading.taken <= minute {
         @readings.has(reading) == other.readings.has(reading)

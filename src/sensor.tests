@@ -7,8 +7,8 @@ fn minutes_counted(room: Int, placements: [(Minute, Int?)], taken: [Minute]) -> 
     device: uuid.nil,
     owned: Span { from: 100, until: 200 },
     stale_after: 10,
-    placements: placements.map(((from, to)) => Placement { from, room: to }),
-    readings: taken.map(minute => Reading { taken: minute, celsius: 20 }),
+    placements: placements.map(((from, to)) => MinutePlacement { from, room: to }),
+    readings: taken.map(minute => MinuteReading { taken: minute, celsius: 20 }),
   }
 
   var counted = List<Int>()

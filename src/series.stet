@@ -1,31 +1,31 @@
 // A room's temperature minute by minute, from whichever devices were there.
 import uuid { Uuid }
-import ./sensor { Reading, Sensor }
+import ./sensor { MinuteReading, Sensor }
 import ./units { Minute, Span }
 
-// This device, or none, is the room's main sensor until the next designation.
-pub data Designation { from: Minute, device: Uuid? }
+// This device, or none, is the room's main sensor until the next choice.
+pub data MinuteMainSensor { from: Minute, device: Uuid? }
 
 // All that's needed to tell a room's temperature over some span.
-pub data Evidence { room: Int, sensors: List<Sensor>, designations: List<Designation> }
-  where every i in 1..designations.size { designations[i - 1].from < designations[i].from }
+pub data Evidence { room: Int, sensors: List<Sensor>, main_sensors: List<MinuteMainSensor> }
+  where every i in 1..main_sensors.size { main_sensors[i - 1].from < main_sensors[i].from }
 
 // The reading that stands for a minute.
-pub data Sample { device: Uuid, reading: Reading, is_main: Bool }
+pub data Sample { device: Uuid, reading: MinuteReading, is_main: Bool }
 
 spec fn Evidence.is_main(self, device: Uuid, minute: Int) -> Bool {
-  any chosen in @designations {
+  any chosen in @main_sensors {
     chosen.device == some(device)
       and chosen.from <= minute
-      and every later in @designations { not (chosen.from < later.from <= minute) }
+      and every later in @main_sensors { not (chosen.from < later.from <= minute) }
   }
 }
 
 fn Evidence.main_at(self, minute: Minute) -> Uuid? {
   claim every device: Uuid { (result == some(device)) == @is_main(device, minute) }
 
-  begun = @designations.partition_point(each => each.from <= minute)
-  (try @designations[..begun].last()).device
+  begun = @main_sensors.partition_point(each => each.from <= minute)
+  (try @main_sensors[..begun].last()).device
 }
 
 // The main sensor wins, and otherwise the newest reading does.
@@ -106,7 +106,7 @@ pub fn Evidence.samples(self, span: Span) -> List<Sample?> {
 // The harm: no minute depends on what a device measured for another owner, even if that was loaded.
 // Nor does it depend on stale or later readings, so a long period can be loaded in parts.
 pub proof fn other_readings_change_nothing(a: Evidence, b: Evidence, minute: Minute) {
-  require a.room == b.room, a.designations == b.designations, a.sensors.size == b.sensors.size
+  require a.room == b.room, a.main_sensors == b.main_sensors, a.sensors.size == b.sensors.size
   require every i in 0..a.sensors.size { a.sensors[i].agrees_with(b.sensors[i], minute) }
   claim a.sample_at(minute) == b.sample_at(minute)
 }

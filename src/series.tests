@@ -1,4 +1,4 @@
-import ./sensor { Placement }
+import ./sensor { MinutePlacement }
 
 const a = Uuid { high: 0, low: 1 }
 const b = Uuid { high: 0, low: 2 }
@@ -9,8 +9,8 @@ fn sensor_of(device: Uuid, taken: [Minute]) -> Sensor {
     device,
     owned: Span { from: 0, until: 100 },
     stale_after: 3,
-    placements: [Placement { from: 0, room: 1 }],
-    readings: taken.map(minute => Reading { taken: minute, celsius: 20 }),
+    placements: [MinutePlacement { from: 0, room: 1 }],
+    readings: taken.map(minute => MinuteReading { taken: minute, celsius: 20 }),
   }
 }
 
@@ -20,7 +20,7 @@ fn sources(a_taken: [Minute], b_taken: [Minute], mains: [(Minute, Uuid?)]) -> Te
   evidence = Evidence {
     room: 1,
     sensors: [sensor_of(a, a_taken), sensor_of(b, b_taken)],
-    designations: mains.map(((from, device)) => Designation { from, device }),
+    main_sensors: mains.map(((from, device)) => MinuteMainSensor { from, device }),
   }
 
   var letters = ""

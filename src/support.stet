@@ -116,11 +116,12 @@ fn list_main_sensors(staff: Staff<Text>, room_id: Int, paging: Paging) -> Page<M
   db.page<MainSensor>(rows, "starts_at, id", paging.page())
 }
 
-data HouseholdsChoice is Row { household_id: Uuid, choice: MainSensor }
+data HouseholdsMainSensor is Row { household_id: Uuid, choice: MainSensor }
 
 fn repair_main_sensor(staff: Staff<Text>, edit tx: Tx, id: Int, new: NewDate) -> MainSensor {
   rows = access.all_main_sensors(staff)
-  HouseholdsChoice { household_id, choice } = error.found(tx.find<HouseholdsChoice>(rows, id))
+  HouseholdsMainSensor { household_id, choice } =
+    error.found(tx.find<HouseholdsMainSensor>(rows, id))
   dates.check_has_happened(new.starts_at, Clock.now())
   if choice.device_id is some(device_id) {
     theirs = ownerships_for_repair(staff, edit tx, household_id, device_id)

@@ -95,8 +95,8 @@ test "repairing a main sensor's date changes which device is preferred" {
     (ann, bo, sam) = (add_household("ann"), add_household("bo"), add_support("sam"))
     (room, first, second) = (add_room(ann, "Hall"), add_device(ann, "T-1"), add_device(ann, "T-2"))
     for device in [first, second] { _ = place(ann, device, room, "00:00") }
-    _ = scene.designate(ann, room, first.id, "00:00")
-    _ = scene.designate(ann, room, second.id, "01:10")
+    _ = scene.choose_main(ann, room, first.id, "00:00")
+    _ = scene.choose_main(ann, room, second.id, "01:10")
     _ = scene.sell(ann, second, bo, "05:00")
     _ = scene.upload(first, [("01:00:00", "1")])
     _ = scene.upload(second, [("01:00:00", "2")])
@@ -116,10 +116,10 @@ test "a choice of a device that was never the household's is a 409 for staff, an
   with_server(() => {
     (ann, bo, sam) = (add_household("ann"), add_household("bo"), add_support("sam"))
     (room, device) = (add_room(ann, "Hall"), add_device(ann, "T-1"))
-    choice = scene.designate(ann, room, device.id, "00:00").int_at("id")
+    choice = scene.choose_main(ann, room, device.id, "00:00").int_at("id")
     expect scene.reassign(sam, ownership(sam, device, 0), bo).status() == 201
     expect scene.outcome(repair(sam, "main-sensors/{choice}", "01:00")) == "409 not_owned_then"
-    expect scene.designate(ann, room, device.id, "01:00").status() == 404
+    expect scene.choose_main(ann, room, device.id, "01:00").status() == 404
   })
 }
 
