@@ -1,77 +1,116 @@
 # Sensors That Change Homes
 
-An HTTP service on Postgres that attributes late-arriving temperature readings to the right room
-and household, as devices are moved, replaced and resold.
+This service tells a household how warm each of its rooms has been. For any period, it gives a
+room's history, its average temperature, the hours that it was too cold or too warm, and the gaps in
+which no reading can be trusted.
 
-A reading is stored with its device alone. Its household and room are worked out from the dated
-transfers and placements each time that it's read, so a late upload, a repaired date or a corrected
-owner needs no rebuilding. NOTES.md has the rules.
+A thermometer may spend winter in a nursery, summer in a garage and the next year with a new owner.
+Households record those moves and sales, and each reading counts for the room and the household that
+had the device when it was taken, however late it's uploaded. A household sees no other owner's
+readings. If something was recorded wrongly, support staff can put it right, and the histories follow.
 
 ## Running it
-Build it with `stet release`. It needs Postgres 14 or later, and creates its own tables. To upgrade,
-stop the older build first, so that it records nothing after the stored placements are brought up to date.
+It's an HTTP service, which needs Postgres 14 or later and creates its own tables. To upgrade it,
+stop the older build before you start the new one.
 
+    stet release
     export ADMIN_TOKEN=$(openssl rand -hex 16)
     export DATABASE_URL=postgres://user@localhost/sensors
-    out/main    # on 127.0.0.1:8080, unless HOST or PORT says otherwise
+    out/main >server.log 2>&1 &    # on 127.0.0.1:8080, unless HOST or PORT says otherwise
 
-Then, in a shell that has the same `ADMIN_TOKEN`:
+### A room's history
+Run this in the same shell, with curl 7.82 or later. The operator, whose token is `ADMIN_TOKEN`, adds
+two households, and gives Ann two thermometers.
 
 ```sh
-call() { curl -s "127.0.0.1:8080$2" -H "Authorization: Bearer $1" ${3:+--json "$3"}; }
-field() { sed "s/.*\"$1\":\"*\([^\",]*\).*/\1/"; }
+call() { curl -s -w '\n' "127.0.0.1:${PORT:-8080}$2" -H "Authorization: Bearer $1" ${3:+--json} ${3:+"$3"}; }
+field() { sed "s/.*\"$1\":\"*\([^\",}]*\).*/\1/"; }
+add() { call "$@" | field id; }
+token() { call $ADMIN_TOKEN /accounts/$1/token '{}' | field token; }
+at() { echo "\"2026-01-01T$1:00Z\""; }
 
-ann=$(call $ADMIN_TOKEN /accounts '{"name":"Ann","role":"household"}' | field id)
-home=$(call $ADMIN_TOKEN /accounts/$ann/token '{}' | field token)
-device=$(call $ADMIN_TOKEN /devices \
-  '{"serial":"T-1","household_id":"'$ann'","starts_at":"2026-01-01T00:00:00Z"}' | field id)
-sensor=$(call $ADMIN_TOKEN /accounts/$device/token '{}' | field token)
-
-room=$(call $home /rooms '{"name":"Nursery"}' | field id)
-call $home /devices/$device/placements '{"room_id":'$room',"starts_at":"2026-01-01T00:00:00Z"}'
-call $sensor /readings '{"readings":[{"taken_at":"2026-01-01T00:00:00Z","celsius":17},
-  {"taken_at":"2026-01-01T00:15:00Z","celsius":20}]}'
-call $home "/rooms/$room/report?from=2026-01-01T00:00:00Z&until=2026-01-01T01:00:00Z"
+ann=$(add $ADMIN_TOKEN /accounts '{"name":"Ann","role":"household"}')
+bob=$(add $ADMIN_TOKEN /accounts '{"name":"Bob","role":"household"}')
+t1=$(add $ADMIN_TOKEN /devices '{"serial":"T-1","household_id":"'$ann'","starts_at":'$(at 00:00)'}')
+t2=$(add $ADMIN_TOKEN /devices '{"serial":"T-2","household_id":"'$ann'","starts_at":'$(at 00:00)'}')
 ```
 
-That hour has 45 measured minutes and 15 unknown, an average of 19.00, and 0.25 hours outside comfort.
-
-## Mending a wrong sale
-Say that Ann sold T-1 to Cat, but recorded the sale to Bob. In the same shell:
+Ann puts both in her nursery, and makes T-1 its main sensor. She moves T-1 to the garage at 00:20,
+and sells it to Bob at 00:40. Only then do the thermometers upload what they measured.
 
 ```sh
-bob=$(call $ADMIN_TOKEN /accounts '{"name":"Bob","role":"household"}' | field id)
-cat=$(call $ADMIN_TOKEN /accounts '{"name":"Cat","role":"household"}' | field id)
-call $home /devices/$device/transfers '{"household_id":"'$bob'","starts_at":"2026-01-01T00:10:00Z"}'
+home=$(token $ann)
+nursery=$(add $home /rooms '{"name":"Nursery"}')
+garage=$(add $home /rooms '{"name":"Garage"}')
+call $home /devices/$t1/placements '{"room_id":'$nursery',"starts_at":'$(at 00:00)'}'
+call $home /devices/$t2/placements '{"room_id":'$nursery',"starts_at":'$(at 00:00)'}'
+call $home /rooms/$nursery/main-sensors '{"device_id":"'$t1'","starts_at":'$(at 00:00)'}'
+call $home /devices/$t1/placements '{"room_id":'$garage',"starts_at":'$(at 00:20)'}'
+call $home /devices/$t1/transfers '{"household_id":"'$bob'","starts_at":'$(at 00:40)'}'
 
-sam=$(call $ADMIN_TOKEN /accounts '{"name":"Sam","role":"support"}' | field id)
-staff=$(call $ADMIN_TOKEN /accounts/$sam/token '{}' | field token)
+call $(token $t1) /readings '{"readings":[{"taken_at":'$(at 00:00)',"celsius":20},
+  {"taken_at":'$(at 00:25)',"celsius":12}, {"taken_at":'$(at 00:45)',"celsius":22}]}'
+call $(token $t2) /readings '{"readings":[{"taken_at":'$(at 00:10)',"celsius":17}]}'
+```
 
-# Support finds the device, and its last ownership, which is Bob's.
+She asks about the nursery's first hour. Here `show` only makes a reply easier to read.
+
+```sh
+show() { sed "s/$t1/T-1/g; s/$t2/T-2/g; s/2026-01-01T//g; s/:00.000Z//g" | grep -o '{[^{}]*}'; }
+hour='from=2026-01-01T00:00:00Z&until=2026-01-01T01:00:00Z'
+call $home "/rooms/$nursery/history?$hour" | show
+call $home "/rooms/$nursery/report?$hour" | tr , '\n' | grep -E 'minutes|average|hours'
+```
+```text
+{"from":"00:00","until":"00:20","celsius":20.00,"device_id":"T-1","is_main":true}
+{"from":"00:20","until":"00:40","celsius":17.00,"device_id":"T-2","is_main":false}
+{"from":"00:40","until":"01:00","celsius":null,"device_id":null,"is_main":null}
+"measured_minutes":40
+"unknown_minutes":20
+"average_celsius":18.50
+"minutes_too_cold":20
+"minutes_too_warm":0
+"hours_outside_comfort":0.33
+```
+
+The nursery shows its main sensor until that's moved, although T-2 has a newer reading. It then shows
+T-2, until that reading goes stale after 30 minutes, and the rest is unknown. The garage has 12 °C
+from 00:25 until the sale. The reading from 00:45 is Bob's, and it's the only one that he can see.
+
+```sh
+call $home "/rooms/$garage/history?$hour" | show
+call $(token $bob) /devices/$t1/readings | show
+```
+```text
+{"from":"00:00","until":"00:25","celsius":null,"device_id":null,"is_main":null}
+{"from":"00:25","until":"00:40","celsius":12.00,"device_id":"T-1","is_main":false}
+{"from":"00:40","until":"01:00","celsius":null,"device_id":null,"is_main":null}
+{"device_id":"T-1","taken_at":"00:45","celsius":22.00}
+```
+
+### Correcting a mistake
+Say that Ann really sold T-1 to Cat. A member of support finds the device's last ownership, which is
+Bob's, and gives it to Cat.
+
+```sh
+cat=$(add $ADMIN_TOKEN /accounts '{"name":"Cat","role":"household"}')
+staff=$(token $(add $ADMIN_TOKEN /accounts '{"name":"Sam","role":"support"}'))
 found=$(call $staff '/support/devices?serial=T-1' | field id)
 sale=$(call $staff /support/devices/$found/ownerships | field id)
-
-# They give that time to Cat.
 call $staff /support/ownerships/$sale/reassign '{"household_id":"'$cat'","reason":"Wrong buyer"}'
-
-# If there was no sale at all, they cancel it, and the time is Ann's again.
-call $staff /support/ownerships/$sale/cancel '{"reason":"Never sold"}'
-
-# If a sale was never recorded, they record it.
-call $staff /support/devices/$found/transfers \
-  '{"household_id":"'$cat'","starts_at":"2026-01-01T00:30:00Z","reason":"Sold in January"}'
-call $staff /support/repairs
 ```
 
-Bob loses the device's readings and his placements of it at once, but **what he has already seen
-can't be taken back.** Cat has the device in no room until she places it, which she can backdate.
-If only a sale's date is wrong, move it with `PATCH`, and both households keep their placements.
+The reading is Cat's at once, but what Bob has already seen can't be taken back.
 
-A placement goes by its date. If its household owns the device at that minute, it belongs to that
-ownership and counts there, so a loan can be recorded late without placing the device again. Support
-can move it to any free minute at which that household owned the device. An older database may have
-two of a household's for one minute. Once that minute is the household's, the later ownership's
-stays, and the table `lost_placement` keeps a copy of the other.
+```sh
+call $(token $cat) /devices/$t1/readings | show
+```
+```text
+{"device_id":"T-1","taken_at":"00:45","celsius":22.00}
+```
+
+Support can also cancel a sale that never happened, or record one that was missed. If only a sale's
+date is wrong, they should move it with `PATCH`, so that both households keep their placements.
 
 ## Routes
 Every route but `/healthz` takes a bearer token. The operator's is `ADMIN_TOKEN`, and it works on
