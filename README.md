@@ -208,97 +208,62 @@ or has over 1,000 readings, gets 400. One of over 256 KiB gets 413.
   show roughly how many devices and sales there have been. The time that a reply takes isn't hidden
   either.
 
-## What's proved, and what's tested
-The proofs are about what the program works out, in calls that succeed. **Reading the request,
-loading the right records, saving the result and writing the reply are only tested.** So each rule
-here holds of the records that were loaded. When a reading was taken is always what its device said.
+## What's proved
+The proofs are about what the program works out from the records that it has loaded, in calls that
+succeed. They take a device's word for when each reading was taken.
 
-**Proved of a room's history and report:**
-- A minute's reading was taken while the household owned the device, and isn't stale. Its sensor has
-  stayed in the room since then, and hasn't been sold. Readings taken for another owner change nothing.
-- The main sensor's reading is used if it has one that counts. Otherwise one from the latest minute
-  is, and a minute is unknown only if no reading counts.
-- A history covers the period with no hole or overlap. Each minute shows that reading's temperature,
-  device and `is_main`, and no stretch is split in two.
-- A report chooses each minute's reading by the same rules. Its measured and unknown minutes add up
-  exactly to the period, and its gaps are exactly the unknown minutes.
-- The minutes too cold and too warm are counted exactly, by that room's range. The average and the
-  hours are right to the nearest hundredth.
+- **Only a reading that counts is shown for a room.** It was taken while the household owned the
+  device, it isn't stale, and its sensor has neither moved nor been sold since. Readings that were
+  taken for another owner change nothing.
+- **The main sensor is used whenever it has a reading that counts.** Otherwise one from the latest
+  minute is, and a minute is unknown only if no reading counts.
+- **A history covers its period with no hole or overlap.** Each minute shows its reading's
+  temperature, device and `is_main`, and no stretch is split in two.
+- **A report's measured and unknown minutes add up exactly to its period.** It chooses readings as a
+  history does, and its gaps are exactly the unknown minutes. The minutes that were too cold or too
+  warm for the room are exact, and the average and the hours are right to the nearest hundredth.
+- **An upload accounts for every reading,** as added, duplicate or rejected. One is rejected just when
+  it has no time or no number, or is from before 2000, over 5 minutes ahead, or outside -100 to
+  150 °C. Of the rest, exactly one is added for each moment that has no reading yet, and no others
+  are. It's rounded to the nearest hundredth, with a tie going to the even one.
+- **The ownerships that are worked out for a correction give the new owner just the time in
+  question,** joined with their own on either side. Every other moment keeps its owner. Each
+  ownership's placements are assigned to the same household, or to nobody if it loses that ownership.
+- **A device is listed as silent just when** the list shows no reading for it, or a stale one.
 
-**Proved of an upload:**
-- A reading is rejected just when it has no time or no number, or is from before 2000, over 5 minutes
-  ahead, or outside -100 to 150 °C before rounding. Which JSON counts as no time or no number is only
-  tested.
-- Of the rest, exactly one is added for each moment that has no reading yet, and no others are. That
-  it's the first, if a batch has two for one moment, is only tested.
-- Its temperature is rounded to the nearest hundredth, with a tie going to the even one.
-- The added, duplicate and rejected readings add up to the batch.
+## What's enforced
+- **The program checks on every call** that each reading in a device's list, and each
+  `latest_reading`, was taken while the caller owned that device. Otherwise the reply is a 500. It's
+  proved that neither list gets past this check.
+- **The compiler checks** that only those two lists, histories and reports use the queries for a
+  household's readings, and that only an upload uses a device's.
+- **The database checks on every write** that a device has one owner at a time, and one placement for
+  any minute of an ownership. A placement is in a room of its own household, and never passes to
+  another. Readings are never edited, and the log is never edited or cut. An ownership only changes
+  hands, and a sale, a placement or a main sensor only changes its date, along with an entry in the
+  log that has a reason and names staff. None of them is deleted unless a copy is kept.
+  src/database_rules.stet has the rules in full.
 
-**Proved of the new ownerships that are worked out for a correction:**
-- The new owner gets just the time in question, and every other moment keeps its owner. That time is
-  joined with their own on either side.
-- Placements never pass to another household, and a household keeps its own unless it loses that
-  ownership. Which of two for one minute stays is only tested.
+## What's only tested
+Everything else is only tested. That includes:
+- **Each call from end to end:** who may make it, reading the request, loading the right records,
+  saving the result and writing the reply. So it's only tested that a history or a report loads the
+  caller's own ownerships, and that no route deletes a reading.
+- **Changes of owner:** ordinary sales, repairs of dates, and which repairs and corrections are
+  allowed. So is a correction being worked out for the right household and date, a missed sale being
+  logged, and the log naming the real caller.
+- **Settling placements afterward:** giving each to the ownership at its date, and which of two for
+  one minute stays.
+- **The details of an upload:** reading a number's digits, which JSON counts as no time or no number,
+  a bad reading not blocking its batch, the reason that it's given, and the first of two for one
+  moment being kept.
+- **The details of a history or a report:** taking the last reading in a minute, which of two tied
+  sensors is used, leaving out minutes that haven't begun, and which way a half rounds.
+- **The lists:** finding a device's latest reading whenever it has one, and leaving no reading out.
+- **Callers that act at once, the health check, upgrades and speed.**
 
-That a correction is worked out for the household and date that support named, or for the owner
-before when a sale is cancelled, is only tested. So are ordinary sales and repairs of dates, and
-giving each placement to the ownership at its date afterward.
-
-**Proved of the list of devices:** an item is silent just when it shows no reading, or the one that
-it shows is stale by its `stale_after_minutes`. Finding the latest reading, and showing one whenever
-there is one, are only tested.
-
-**Checked on every call:** each reading in a device's list of readings, and each `latest_reading`, has
-to fall within one of the caller's own ownerships of that device, or the reply is a 500. It's proved
-that neither list gets past this check. Histories and reports have no such check, so it's only tested
-that the ownerships they load are the caller's.
-
-**Checked by the compiler:** only those two lists, histories and reports use the queries for a
-household's readings, and only an upload uses a device's.
-
-**Checked by the database** on every write:
-- A device has one owner at a time, is placed only in the rooms of the household that placed it,
-  and has one placement for any minute of an ownership.
-- A stored reading is never edited. No route deletes one, but the database would allow it.
-- The date of a sale, a placement or a main sensor only changes along with an entry in the log of
-  repairs, which has both dates and a reason, and names a member of support or the operator.
-- One of those records is only deleted, and an ownership only changes hands, if the log's latest
-  entry keeps it as it was. The exception is a placement that gives way to another of its household's
-  for that minute, which only needs a copy. The log is never edited or cut. A missed sale after the
-  last one looks like any sale, so its entry is only tested.
-- A placement never passes to another household. It only changes ownership in a join, or for the one
-  that has its device at its date.
-
-**Also only tested:** taking the last reading in a minute, which of two tied sensors is used, leaving
-out minutes that haven't begun, and which way a half rounds in a report. So are reading a number's
-digits from the JSON, a bad time or temperature not blocking its batch, and which reason a rejection
-gives. So are the list of readings leaving nothing out, who may call what, which repairs and
-corrections are allowed, the log naming the real caller, the health check, and callers acting at once.
-- src/model.tests compares the whole server with a slow model of the rules, on generated moves,
-  sales, main sensors, uploads, repairs and corrections. The model only knows the records that still
-  stand. That includes the log, the list of devices, and reports that cross from one week's load to
-  the next.
-- src/corrections.tests draws corrections, sales and placements that arrive at once, and
-  test/races.py sends them to the built program from 16 callers.
-- src/loans.tests records loans late in each way, and upgrades every mix of stored placements.
-- src/privacy.tests runs two services that differ only in one owner's readings, rooms, placements
-  and main sensors, and compares the other owner's replies byte for byte. It doesn't compare timing.
-  It also compares a device's receipts over different stored temperatures.
-- src/readings.tests draws batches with any date, with unset clocks and failed measurements, and with
-  numbers of any length and notation, and checks what's stored and what's rejected.
-- src/arrival.tests sends one drawn set of readings in different orders and batches, late and twice.
-- src/main.tests takes the database away in several ways, and times `/healthz`. test/outage.py does
-  so with the built program, while 700 uploads wait.
-- test/largest.py runs a year of readings through the built program, and the longest numbers.
-- test/latest.py times the list of devices over a year of readings, whether they're the household's
-  or another owner's, and with a full page.
-- test/paging.py times the pages of 60 days of readings, one every 10 seconds, with and without
-  statistics and among other owners' readings. slow/paging.sh does so for a year, and is run by hand.
-- test/busiest.py fills the quotas of sales, placements and main sensors, and times each read
-  and the largest corrections and loans.
-
-A year's report takes about a second for each sensor that reads once a minute. Joining two
-ownerships that each have 10,000 placements takes about 2 seconds. The list of devices takes a few
-milliseconds however many readings there are, and about 25 for a page of 1,000. That grows to about a
-second if every one of those devices has been sold and bought back 100 times. A page of 1,000
-readings takes about 2 milliseconds, wherever it is among 3 million.
+`stet prove` checks the proofs, and `stet test --scripts` runs the tests. src/model.tests compares the
+whole server with a slow model of the rules, on generated moves, sales, uploads, repairs and
+corrections. src/privacy.tests changes one owner's data, and compares another's replies byte for byte.
+The scripts in test/ run the built program on the example above, the largest inputs, races and
+outages. slow/paging.sh pages through a year of readings, and is run by hand.
