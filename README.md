@@ -8,6 +8,7 @@ A thermometer may spend winter in a nursery, summer in a garage and the next yea
 Households record those moves and sales, and each reading counts for the room and the household that
 had the device when it was taken, however late it's uploaded. A household sees no other owner's
 readings. If something was recorded wrongly, support staff can put it right, and the histories follow.
+NOTES.md has the finer rules.
 
 ## Running it
 It's an HTTP service, which needs Postgres 14 or later and creates its own tables. To upgrade it,
@@ -141,72 +142,64 @@ support's routes too.
 | | `POST /support/placements/:id/cancel`, `/support/main-sensors/:id/cancel` | `reason`. The one before it runs on |
 | | `GET /support/repairs` | Gives the log of repairs and corrections, newest first |
 
-Each item in a household's `GET /devices` shows whether its sensor still works:
-- `latest_reading` has the `taken_at` and `celsius` of the last item in the household's list of that
-  device's readings, or is null if that's empty. So it goes by `taken_at`, whatever room the device
-  is in, and is never from another owner's time. A device that was bought back is listed once for
-  each ownership, with the same reading.
-- `is_silent` is true if that's null or stale, which it is from `stale_after_minutes` after the start
-  of the minute in which it was taken. A stale reading is still shown, and one from a slightly fast
-  clock is shown at once. A device that's been sold goes silent for its seller, even if it works.
-
-Each of support's POSTs is a correction, and replies 201 with its entry in the log. Every entry has
-`id`, `action`, `kind`, `reason`, `made_by` and `made_at`. A repaired date's action is `move`, and it
-has `record_id`, `old_starts_at` and `new_starts_at`. A correction's is `cancel`, `reassign` or
-`record`, and it has `before` and `after`: the records of its kind that it changed, oldest first. A
-record that's unknown or cancelled gets 404, and an unknown household gets 400 `unknown_household`.
-
 Times are RFC 3339, and all but `taken_at` are whole minutes. A period includes `from` and not
-`until`. A list gives `items`, and a `next` to pass as `?after=` if there are more than `?limit=`
-(1,000). An error is `{"error": …}`, often with a `code` or a `field`. A write other than an upload
-or a new token can be retried safely under an `Idempotency-Key` header, and an upload can simply be
-sent again.
+`until`. Temperatures are in °C, and a comfort range has up to two decimal places. A list gives
+`items`, and a `next` to pass as `?after=` if there are more than `?limit=` (1,000). An error is
+`{"error": …}`, often with a `code` or a `field`. An upload can simply be sent again, and so can any
+other write but a new token, if it has an `Idempotency-Key` header.
 
-Temperatures are in °C, and a comfort range has up to two decimal places. A reading's `celsius` is
-any JSON number, with or without quotes. It has to be from -100 to 150 as it's sent, and is then
-rounded to hundredths, with a tie going to the even one. Only the rounded value is kept.
-
-A bad reading is rejected by itself, with its `index` and the first `reason` that applies:
+**An upload** takes any JSON number as `celsius`, with or without quotes, and keeps it rounded to
+hundredths. A bad reading is left out by itself, with its `index` and the first `reason` that applies:
 - `clock_not_set`: its `taken_at` is before 2000, null, empty or left out, or has the usual form but
   names no real time, as `0000-00-00T00:00:00Z` does.
 - `in_future`: it's over 5 minutes ahead.
 - `no_temperature`: its `celsius` is null, left out, empty, `"NaN"`, `"Infinity"` or `"-Infinity"`, in
   capitals or not.
-- `impossible_temperature`: it's outside -100 to 150.
+- `impossible_temperature`: it's outside -100 to 150 before rounding.
 
-It stores nothing, so an earlier reading goes on counting, and a real one for that moment can still
-be added. A batch that's malformed in any other way, as by an unknown field or a time with no offset,
-or has over 1,000 readings, gets 400. One of over 256 KiB gets 413.
+A batch that's malformed in any other way, or has over 1,000 readings, gets 400. One of over 256 KiB
+gets 413.
+
+**The list of devices** has an item for each ownership. Its `latest_reading` is the household's last
+from that device by `taken_at`, even if that's stale or from a fast clock. `is_silent` is true if
+there's none, or it's stale. So a device that's been sold goes silent for its seller, even if it works.
+
+**Each entry in the log** has `id`, `action`, `kind`, `reason`, `made_by` and `made_at`. A repair of a
+date has the action `move`, with `record_id`, `old_starts_at` and `new_starts_at`. Each of support's
+POSTs is a correction, and replies 201 with its entry. That has the action `cancel`, `reassign` or
+`record`, and lists the records that it changed as `before` and `after`, oldest first. A record that's
+unknown or cancelled gets 404, and an unknown household gets 400 `unknown_household`.
 
 ## Limits to know about
+- **Writes that race on one device can get 503, and should be sent again.** With 12 callers
+  correcting, selling and placing one device at once, 27 of 19,500 calls did.
 - **A wrong clock can put a reading on the wrong side of a sale,** since the device's `taken_at`
-  decides whose it is. A fast one can show the buyer the seller's last readings, and a slow one can
-  show the seller the buyer's first. So check a device's clock before it changes hands.
+  decides whose it is. So check a device's clock before it changes hands.
 - **A stored temperature can't be corrected.** Of two for one moment, the first to arrive stays. The
   other counts as a duplicate, and the device isn't told that they differ.
-- **A household can undo the effect of a repair** or a cancellation of a placement or a main sensor,
-  by recording a new one at the old date. That isn't in the log of repairs.
-- **A sale needs only the seller's word.** Anyone who has a household's id can give it a device. If
-  a sale isn't recorded, or names the wrong buyer, the readings go to the recorded owner until
-  support corrects it. What's been seen by then can't be taken back.
-- **Only support can take an unwanted device off a household's list,** by cancelling or reassigning
-  that ownership. It's still listed if the household passes it on.
-- **Support now controls who sees what.** No route shows them a temperature, but they can give any
-  part of a device's past to any household, including a friend's or their own. No household has to
-  agree, or is told. So give that role with care, and read the log.
+- **A sale needs only the seller's word,** so anyone who has a household's id can give it a device.
+  Only support can take that off its list, where it stays even if it's passed on. If a sale is
+  missed or wrong, the recorded owner sees the readings until support corrects it.
+- **Support controls who sees what.** No route shows them a temperature, but they can give any part
+  of a device's past to any household, including their own. No household has to agree, or is told.
+  So give that role with care, and read the log.
 - **A correction to an owner can't be fully undone.** The placements that a household loses don't
-  come back with the ownership, so it has to record them again. No route shows them, but the table
-  `lost_placement` keeps a copy of each, with its entry's id.
-- **After taking a device from a household, support should check its choices of main sensor.** A
-  choice of that device stays, and still ends the one before it, so the room may show a spare in place
-  of its real main sensor until that choice is cancelled.
+  come back with the ownership, so it has to record them again. Only the table `lost_placement` has
+  a copy.
+- **A choice of main sensor stays when support takes that device away.** It still ends the choice
+  before it, so the room may show a spare until support cancels it too.
+- **A household can undo a repair** or a cancellation of a placement or a main sensor, by recording
+  a new one at the old date. That isn't in the log.
 - **A device's token outlasts a sale,** so the operator holds and installs it, and households
-  shouldn't have it. Whoever has it can add false readings, even in another owner's time, and test
-  whether a moment has a reading, but can't learn a temperature. If it leaks, the operator replaces
-  it with `POST /accounts/:id/token`. Readings that were already added stay.
-- **Households can tell a little of each other's activity.** Ownership ids run in sequence, so they
-  show roughly how many devices and sales there have been. The time that a reply takes isn't hidden
-  either.
+  shouldn't have it. Whoever has it can add false readings in any owner's time, and test whether a
+  moment has a reading, but can't learn a temperature. If it leaks, the operator replaces it, and
+  the readings that it added stay.
+- **Households can tell a little of each other's activity.** Ownership ids run in sequence, and the
+  time that a reply takes isn't hidden.
+- **The largest calls take seconds.** A year's report takes about one for each sensor that reads once
+  a minute, and joining two ownerships with 10,000 placements each takes about two. A page of
+  readings or devices takes milliseconds, or a second for 1,000 devices that were each bought back
+  100 times.
 
 ## What's proved
 The proofs are about what the program works out from the records that it has loaded, in calls that
