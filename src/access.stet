@@ -248,15 +248,17 @@ pub fn lost_placements() -> sql.Writable<LostPlacements, sql.Everyone> { LostPla
 // ## Support
 // Staff reach every household's dates, but no readings.
 
-pub type LogEntries {}
-LogEntries is tables.Shared { name = "repair" }
+// The whole log, with its corrections. Don't rename this type, or a correction that's sent again
+// under its key after the upgrade gets 409, and not its first reply.
+pub type Repairs {}
+Repairs is tables.Shared { name = "repair" }
 
-pub LogEntries is row_ids.Table {
+pub Repairs is row_ids.Table {
   Key = Int
-  fn column() -> row_ids.Column { LogEntries.whole().ids_in("id") }
+  fn column() -> row_ids.Column { Repairs.whole().ids_in("id") }
 }
 
-pub fn log_entries(_: Staff<Text>) -> sql.Writable<LogEntries, sql.Everyone> { LogEntries.rows() }
+pub fn log_entries(_: Staff<Text>) -> sql.Writable<Repairs, sql.Everyone> { Repairs.rows() }
 
 pub fn known_devices(_: Staff<Text>) -> sql.Rows<Devices> { Devices.rows().read_only() }
 

@@ -10,7 +10,7 @@ import server/db { Tx }
 import server/http { Staff }
 import server/row
 import server/row_ids { Id }
-import ./access { Household, Placements, LogEntries }
+import ./access { Household, Placements, Repairs }
 import ./devices { Ownership }
 import ./owners { Change }
 
@@ -35,7 +35,7 @@ pub fn move_start(
   sold: Ownership?,
   bought: Ownership,
   to: Moment,
-  entry: Id<LogEntries>,
+  entry: Id<Repairs>,
 ) {
   rows = access.all_ownerships(staff)
   if sold is some(earlier) {
@@ -47,7 +47,7 @@ pub fn move_start(
   gather_placements(edit tx, Ownership { ..bought, starts_at: to }, entry)
 }
 
-pub fn correct(staff: Staff<Text>, edit tx: Tx, change: Change, entry: Id<LogEntries>) {
+pub fn correct(staff: Staff<Text>, edit tx: Tx, change: Change, entry: Id<Repairs>) {
   for was in change.before {
     if change.heir_of(was) is not none { continue }
     its_own: sql.Where<Placements> = "household_id = {was.household_id} and ownership_id = {was.id}"
@@ -79,7 +79,7 @@ pub fn correct(staff: Staff<Text>, edit tx: Tx, change: Change, entry: Id<LogEnt
 
 // Call it whenever an ownership gains time, with the entry in the log if there is one. `joined` are
 // the ownerships that are becoming part of it, which mustn't have been deleted yet.
-fn gather_placements(edit tx: Tx, held: Ownership, entry: Id<LogEntries>?, joined: [Int] = []) {
+fn gather_placements(edit tx: Tx, held: Ownership, entry: Id<Repairs>?, joined: [Int] = []) {
   latest_first =
     tx.all<Int>("select id from {access.holders_ownerships(held)} order by starts_at desc")
   if latest_first == [held.id] { return }
@@ -108,7 +108,7 @@ pub fn lose_placements(
   staff: Staff<Text>,
   edit tx: Tx,
   which: sql.Where<Placements>,
-  entry: Id<LogEntries>,
+  entry: Id<Repairs>,
 ) {
   discard(edit tx, access.all_placements(staff).where(which), "null::bigint", entry)
 }
@@ -121,7 +121,7 @@ fn discard(
   edit tx: Tx,
   rows: sql.Writable<Placements, sql.Everyone>,
   keeper: sql.Fragment<Keeper>,
-  entry: Id<LogEntries>?,
+  entry: Id<Repairs>?,
 ) {
   lost = tx.execute_all<Int>("""
     insert into {access.lost_placements()}

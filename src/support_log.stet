@@ -8,7 +8,7 @@ import server/http { Staff }
 import server/row
 import server/row_ids { Id }
 import server/verbs { Verbs }
-import ./access { LogEntries }
+import ./access { Repairs }
 import ./limits { Paging }
 
 pub fn add_routes(edit router: http.Router<Text>) {
@@ -28,7 +28,7 @@ type Records = json.AsText<List<json.RawJson>>
 
 // A repair's action is `move`, and it has a record's id and two dates. A correction has two lists.
 pub data Entry is Json, Row {
-  id: Id<LogEntries>,
+  id: Id<Repairs>,
   action: Action,
   kind: Kind,
   record_id: Int?,
@@ -53,8 +53,8 @@ pub fn log_repair(
   id: Int,
   was: Moment,
   now: Moment,
-) -> Id<LogEntries> {
-  row.required(tx.execute_one<Id<LogEntries>>("""
+) -> Id<Repairs> {
+  row.required(tx.execute_one<Id<Repairs>>("""
     insert into {access.log_entries(staff)} (kind, record_id, old_starts_at, new_starts_at, reason, made_by)
     values ({kind}, {id}, {was}, {now}, {reason}, {staff.id}) returning id
     """))
